@@ -1,0 +1,38 @@
+// Lists where each card of a packet came from, top first, given that the deck had `size` cards.
+// "3" is the deck's third card, and "3*" is that card turned over.
+fn origins(action: Action, size: Size, packet: Packet, size_after: Size) -> Text {
+  move = Move { packet: deck, action }
+  List
+    .filled_by(size_after, depth => {
+      before = move.undo(size, Placement { packet, depth, facing: :down })
+      if before.facing == :up { "{before.depth + 1}*" } else { "{before.depth + 1}" }
+    })
+    .join(" ")
+}
+
+fn order(action: Action, size: Size) -> Text { origins(action, size, deck, size) }
+
+fn refusal_of(action: Action, size: Size) -> Refusal? {
+  Move { packet: deck, action }.refusal(size)
+}
+
+test "a cut moves cards from the top to the bottom" {
+  expect order(:cut(2), 5) == "3 4 5 1 2"
+  expect order(:cut(each(0, 5)), 5) == "1 2 3 4 5"
+}
+
+test "turning a group over reverses it and flips every face" {
+  expect order(:turn(Group { above: 0, count: 3 }), 3) == "3* 2* 1*"
+  expect order(:turn(Group { above: 1, count: 3 }), 6) == "1 4* 3* 2* 5 6"
+}
+
+test "a move leaves the other packets alone" {
+  expect origins(:turn(Group { above: 0, count: 3 }), 3, 1, 2) == "1 2"
+}
+
+test "a move can use all of a packet's cards, and no more" {
+  expect refusal_of(:cut(5), 5) is none
+  expect refusal_of(:cut(6), 5) == :too_few_cards
+  expect refusal_of(:turn(Group { above: 2, count: 3 }), 5) is none
+  expect refusal_of(:turn(Group { above: 2, count: 4 }), 5) == :too_few_cards
+}
