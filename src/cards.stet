@@ -1,0 +1,30 @@
+// The names of cards.
+
+const ranks: List<Text> = ["A", "2", "3", "4", "5", "6", "7", "8", "9", "10", "J", "Q", "K"]
+const suits: List<Text> = ["C", "D", "H", "S"]
+
+// Returns the one spelling of the card that a word names, or none if it doesn't name one. A card
+// is a rank and a suit, such as 10H or th, or else any name in quotes, such as "red joker".
+pub fn card_named(word: Str) -> Text? {
+  if word.strip_prefix("\"")?.strip_suffix("\"") is some(name) {
+    // The name is printed as it's written, so it mustn't be able to upset a terminal.
+    if name.is_blank() or name.chars.any(char => char.is_unsafe_to_print()) { return none }
+    return word
+  }
+
+  code = word.upper_ascii().replace("T", "10")
+  is_card = suits.any(suit => code.strip_suffix(suit) is some(rank) and ranks.has(rank))
+  if is_card { code } else { none }
+}
+
+test "a playing card has one spelling" {
+  expect card_named(each("AS", "as", "As")) == "AS"
+  expect card_named(each("10H", "TH", "th")) == "10H"
+}
+
+test "any other card is named in quotes" { expect card_named(`"red Joker"`) == `"red Joker"` }
+
+test "other words aren't cards" {
+  expect card_named(each("", "S", "1S", "11H", "AX", "ASS", "joker", "é", `""`, `"`)) is none
+  expect card_named("\"a\u{1b}[2J\"") is none
+}

@@ -1,0 +1,30 @@
+test "a line is split at spaces and commas, up to its comment" {
+  expect Words.new("  reveal\tAS,KH , 2C# the end").words == ["reveal", "AS", "KH", "2C"]
+  expect Words.new(each("", " ", "# cut \"5")).words.is_empty()
+}
+
+test "a name in quotes is one word" {
+  expect Words.new(`a "joker, #2" b`).words == ["a", `"joker, #2"`, "b"]
+  expect Words.new(`a "joker`) fails Mistake { message: "a quote isn't closed" }
+}
+
+test "keywords may be in either case" {
+  var words = Words.new("Turn OVER")
+  expect not words.accept("cut") and words.accept("turn")
+  words.keyword("over")
+  words.end()
+  expect words.keyword("top") fails Mistake { message: "expected `top`, but the line ends" }
+}
+
+fn number_in(line: Str) -> Size {
+  var words = Words.new(line)
+  words.number("a count")
+}
+
+test "a number is whole, and not negative or too large" {
+  expect number_in("052") == 52
+  expect number_in("-1") fails Mistake { message: "expected a count, but found `-1`" }
+  expect number_in("1.5") fails Mistake { message: "expected a count, but found `1.5`" }
+  digits = each("100000000000000000", "99999999999999999999")
+  expect number_in(digits) fails Mistake { message } and message == "{digits} is too large a number"
+}
