@@ -1,5 +1,5 @@
 // Writes the starting order for the magician to read.
-import ./planner { Demand }
+import ./ending { Demand }
 
 // Neighboring positions that all hold the same thing, and so share a line.
 data Run { above: Size, count: Size, content: Text }

@@ -1,4 +1,4 @@
-import ./moves { Facing, Move, deck }
+import ./moves { Facing, Move, Placement, deck }
 
 fn demand(card: Str, depth: Size, facing: Facing) -> Demand {
   Demand { card, placement: Placement { packet: deck, depth, facing } }
@@ -7,6 +7,8 @@ fn demand(card: Str, depth: Size, facing: Facing) -> Demand {
 test "the plan lists the revealed cards in their starting order" {
   var routine = Routine.new(5)
   routine.add(Move { packet: deck, action: :cut(4) })
-  expect plan(routine, [demand("AS", 0, :up), demand("KH", 1, :down)])
-    == [demand("KH", 0, :down), demand("AS", 4, :up)]
+  var ending = Ending.new()
+  ending.add(demand("AS", 0, :up))
+  ending.add(demand("KH", 1, :down))
+  expect plan(routine, ending) == [demand("KH", 0, :down), demand("AS", 4, :up)]
 }

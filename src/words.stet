@@ -48,10 +48,14 @@ pub fn Words.keyword(edit self, keyword: Str) {
   if not @accept(keyword) { fail @expected("`{keyword}`") }
 }
 
+pub fn Words.is_at_number(self) -> Bool {
+  @peek() is some(word) and word.bytes.all(byte => byte.is_digit())
+}
+
 // Reads a whole number. `what` describes it, in case something else comes next.
 pub fn Words.number(edit self, what: Str) -> Size {
-  word = @peek() else fail @expected(what)
-  if not word.bytes.all(byte => byte.is_digit()) { fail @expected(what) }
+  if not @is_at_number() { fail @expected(what) }
+  word = @words[@position]
   number = word.to_int() else fail too_large(word)
   size = Size.of(number) else fail too_large(word)
   @skip()

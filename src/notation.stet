@@ -1,0 +1,92 @@
+// Reads a trick from its file, which has the deck's size, then the moves, and then the reveal.
+// README.md describes the notation.
+part read_moves, read_reveal
+
+import ./cards { card_named }
+import ./ending { Demand, Ending }
+import ./moves { Action, Facing, Group, Move, Packet, Placement, Refusal, deck }
+import ./routine { Routine }
+import ./words { Mistake, Words }
+
+pub data Trick { routine: Routine, ending: Ending }
+
+// Why a trick is refused.
+pub type Rejection = bad_line(number: Int, text: Text, reason: Text) | no_deck | no_reveal
+
+pub fn Rejection.message(self) -> Text {
+  match self {
+    :bad_line(number, text, reason) => "line {number}, `{text}`: {reason}"
+    :no_deck => "the trick is empty: begin with the deck's size, as in `deck 52`"
+    :no_reveal => "nothing is revealed: end with a line such as `reveal AS face up`"
+  }
+}
+
+// The trick so far.
+type Reader { routine: Routine, ending: Ending }
+
+// A packet, with what a message calls it and how many cards it has now.
+data Named { packet: Packet, title: Text, size: Size }
+
+pub fn read_trick(text: Str) -> Trick {
+  var started: Reader? = none
+  for index, line in text.trim_prefix("\u{feff}").lines() {
+    read_line(edit started, line) catch Mistake { message } {
+      fail Rejection.bad_line(index + 1, line.trim(), message)
+    }
+  }
+
+  reader = take started else fail Rejection.no_deck
+  if reader.ending.demands.is_empty() { fail Rejection.no_reveal }
+  Trick { routine: reader.routine, ending: reader.ending }
+}
+
+fn read_line(edit started: Reader?, line: Str) {
+  var words = Words.new(line)
+  if words.peek() is none { return }
+  if edit started is some(reader) {
+    reader.read_statement(edit words)
+  } else {
+    started = Reader { routine: Routine.new(read_deck_size(edit words)), ending: Ending.new() }
+  }
+}
+
+// deck COUNT
+fn read_deck_size(edit words: Words) -> Size {
+  if not words.accept("deck") {
+    fail words.expected("the deck's size first, as in `deck 52`")
+  }
+
+  size = words.number("the number of cards in the deck")
+  words.end()
+  if size == 0 { fail Mistake { message: "a deck needs at least one card" } }
+  size
+}
+
+fn Reader.read_statement(edit self, edit words: Words) {
+  if words.accept("reveal") { return @read_reveal(edit words) }
+  if not @ending.demands.is_empty() { fail words.expected("`reveal`, since the moves are over") }
+  @read_move(edit words)
+}
+
+fn Reader.the_deck(self) -> Named {
+  Named { packet: deck, title: "the deck", size: @routine.size_of(deck) }
+}
+
+fn Named.bottom(self, count: Size) -> Group {
+  if count > @size { fail @too_few_cards() }
+  Group { above: @size - count, count }
+}
+
+fn Named.too_few_cards(self) -> Mistake {
+  Mistake { message: "{@title} has only {@size.with_noun("card")}" }
+}
+
+// Reads a position, which counts from 1 at the top, and returns how many cards are above it.
+fn read_depth(edit words: Words, what: Str) -> Size {
+  position = words.number(what)
+  if position == 0 {
+    fail Mistake { message: "positions count from 1, which is the top card" }
+  }
+
+  position - 1
+}

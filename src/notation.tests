@@ -1,0 +1,71 @@
+import ./planner { plan }
+
+// Returns the cards to stack, as "POSITION CARD FACING", or the reason why the trick is refused.
+// Semicolons separate the trick's lines.
+fn outcome(lines: Str) -> Text {
+  trick = read_trick(lines.replace("; ", "\n")) catch rejection {
+    return if rejection is :bad_line(_, _, reason) { reason } else { rejection.message() }
+  }
+
+  plan(trick.routine, trick.ending)
+    .map(demand => {
+      "{demand.placement.depth + 1} {demand.card else "any"} {demand.placement.facing.name}"
+    })
+    .join(", ")
+}
+
+test "revealed cards lie in a row, from the top unless the line says otherwise" {
+  expect outcome("deck 9; reveal AS kh face up") == "1 AS up, 2 KH up"
+  expect outcome("deck 9; reveal AS face down at top") == "1 AS down"
+  expect outcome("deck 9; reveal AS, any, TC face up at 7") == "7 AS up, 8 any up, 9 10C up"
+  expect outcome("deck 9; reveal AS KH face up at bottom") == "8 AS up, 9 KH up"
+}
+
+test "a reveal has to be possible" {
+  expect outcome("deck 9; reveal AS KH face up at 9") == "the deck has only 9 cards"
+  expect outcome("deck 1; reveal AS KH face up at bottom") == "the deck has only 1 card"
+  expect outcome("deck 9; reveal AS face up at 0")
+    == "positions count from 1, which is the top card"
+  expect outcome("deck 9; reveal TH face up; reveal 10h face up at 2") == "10H is already revealed"
+  expect outcome("deck 9; reveal AS KH face up; reveal 2C face up at 2")
+    == "position 2 of the deck is already revealed"
+}
+
+test "a reveal names its cards and their facing" {
+  expect outcome("deck 9; reveal face up")
+    == "expected a card such as AS, 10H or \"joker\", but found `face`"
+  expect outcome("deck 9; reveal AS")
+    == "expected a card such as AS, 10H or \"joker\", or `face`, but the line ends"
+  expect outcome("deck 9; reveal AS face left") == "expected `up` or `down`, but found `left`"
+}
+
+test "cuts" {
+  expect outcome("deck 9; cut 3; reveal AS face down") == "4 AS down"
+  expect outcome("deck 9; cut 10") == "the deck has only 9 cards"
+  expect outcome("deck 9; cut 3 4") == "expected the end of the line, but found `4`"
+}
+
+test "any group of cards can be turned over" {
+  expect outcome("deck 9; turn over; reveal AS face up") == "9 AS down"
+  expect outcome("deck 9; turn over top 3; reveal AS face up") == "3 AS down"
+  expect outcome("deck 9; turn over bottom 3; reveal AS face up at 9") == "7 AS down"
+  expect outcome("deck 9; turn over 2 to 4; reveal AS KH face up") == "1 AS up, 4 KH down"
+  expect outcome("deck 9; turn over 2; reveal AS KH face up") == "1 AS up, 2 KH down"
+  expect outcome("deck 9; turn over 4 to 2") == "the position nearer the top has to come first"
+  group = each("top 10", "bottom 10", "10", "2 to 10")
+  expect outcome("deck 9; turn over {group}") == "the deck has only 9 cards"
+}
+
+test "a trick is a deck, then moves, and then a reveal" {
+  expect read_trick("# nothing\n") fails :no_deck
+  expect read_trick("deck 9\ncut 1\n") fails :no_reveal
+  expect outcome("cut 1") == "expected the deck's size first, as in `deck 52`, but found `cut`"
+  expect outcome("deck 0") == "a deck needs at least one card"
+  expect outcome("deck 9; reveal AS face up; cut 1")
+    == "expected `reveal`, since the moves are over, but found `cut`"
+}
+
+test "a refusal names its line, counting comments and blank lines" {
+  expect read_trick("\u{feff}# A trick\r\ndeck 9\r\n\r\n  cut 10\r\n") fails rejection
+    and rejection.message() == "line 4, `cut 10`: the deck has only 9 cards"
+}

@@ -1,0 +1,59 @@
+// Reads the lines of the reveal.
+part of notation
+
+// reveal CARD... face up|down [at top | at bottom | at POSITION]
+fn Reader.read_reveal(edit self, edit words: Words) {
+  cards = read_cards(edit words)
+  facing = read_facing(edit words)
+  first_depth = read_first_depth(edit words)
+  source = @the_deck()
+  words.end()
+
+  above = first_depth else source.bottom(cards.size).above
+  if above + cards.size > source.size { fail source.too_few_cards() }
+  for index, card in cards { @demand(source, card, above + index, facing) }
+}
+
+// Reads one or more cards. `any` stands for a card whose name doesn't matter, and is read as none.
+fn read_cards(edit words: Words) -> List<Text?> {
+  var cards = List<Text?>()
+  while cards.is_empty() or not words.is_at("face") {
+    if words.accept("any") {
+      cards.push(none)
+    } else if words.peek() is some(word) and card_named(word) is some(card) {
+      words.skip()
+      cards.push(card)
+    } else {
+      card_form = "a card such as AS, 10H or \"joker\""
+      fail words.expected(if cards.is_empty() { card_form } else { "{card_form}, or `face`" })
+    }
+  }
+
+  cards
+}
+
+fn read_facing(edit words: Words) -> Facing {
+  words.keyword("face")
+  if words.accept("up") { return :up }
+  if words.accept("down") { return :down }
+  fail words.expected("`up` or `down`")
+}
+
+// Returns how many cards are above the first one that's revealed, or none for `at bottom`.
+fn read_first_depth(edit words: Words) -> Size? {
+  if not words.accept("at") or words.accept("top") { return 0 }
+  if words.accept("bottom") { return none }
+  read_depth(edit words, "`top`, `bottom` or a position")
+}
+
+fn Reader.demand(edit self, source: Named, card: Text?, depth: Size, facing: Facing) {
+  placement = Placement { packet: source.packet, depth, facing }
+  @ending.add(Demand { card, placement }) catch clash {
+    message = match clash {
+      :position_taken => "position {depth + 1} of {source.title} is already revealed"
+      :card_taken => "{card else panic("only a named card can clash")} is already revealed"
+    }
+
+    fail Mistake { message }
+  }
+}
