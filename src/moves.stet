@@ -22,21 +22,36 @@ pub data Move { packet: Packet, action: Action }
 pub type Action =
   | cut(Size)    // Moves that many cards from the top to the bottom.
   | turn(Group)  // Turns the group over where it lies.
+  | shuffle(Shuffle)
 
 // Some cards that lie together in a packet, with `above` cards on top of them.
 pub data Group { above: Size, count: Size }
 
+pub type Half = top | bottom
+
+// A perfect shuffle. The leading half's top card ends up on top. `larger` is none if the halves
+// are meant to be equal.
+pub data Shuffle { larger: Half?, leader: Half }
+
 // Why a move can't be done.
-pub type Refusal = too_few_cards
+pub type Refusal = too_few_cards | halves_are_equal | halves_are_unequal | smaller_half_leads
 
 // Returns why the move can't be done to a packet of `size` cards, or none if it can.
 pub fn Move.refusal(self, size: Size) -> Refusal? {
   needed = match @action {
     :cut(count) => count
     :turn(group) => group.above + group.count
+    :shuffle(shuffle) => return shuffle.refusal(size)
   }
 
   if needed > size { :too_few_cards } else { none }
+}
+
+fn Shuffle.refusal(self, size: Size) -> Refusal? {
+  is_odd = size % 2 == 1
+  larger = @larger else return if is_odd { :halves_are_unequal } else { none }
+  if not is_odd { return :halves_are_equal }
+  if larger != @leader { :smaller_half_leads } else { none }
 }
 
 // Returns how a card lay before the move, given how it lies after it. `size` is the number of
@@ -46,6 +61,7 @@ pub fn Move.undo(self, size: Size, after: Placement) -> Placement {
   match @action {
     :cut(count) => Placement { ..after, depth: depth_before_cut(count, size, after.depth) }
     :turn(group) => undo_turn(group, after)
+    :shuffle(shuffle) => Placement { ..after, depth: shuffle.depth_before(size, after.depth) }
   }
 }
 
@@ -62,4 +78,11 @@ fn undo_turn(group: Group, after: Placement) -> Placement {
     depth: group.above + group.count - 1 - offset,
     facing: flipped(after.facing),
   }
+}
+
+fn Shuffle.depth_before(self, size: Size, depth: Size) -> Size {
+  top_size = if @larger == :top { size - size / 2 } else { size / 2 }
+  is_from_leader = depth % 2 == 0
+  is_from_top = is_from_leader == (@leader == :top)
+  if is_from_top { depth / 2 } else { top_size + depth / 2 }
 }

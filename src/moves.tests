@@ -36,3 +36,20 @@ test "a move can use all of a packet's cards, and no more" {
   expect refusal_of(:turn(Group { above: 2, count: 3 }), 5) is none
   expect refusal_of(:turn(Group { above: 2, count: 4 }), 5) == :too_few_cards
 }
+
+fn shuffle(larger: Half?, leader: Half) -> Action { :shuffle(Shuffle { larger, leader }) }
+
+test "a perfect shuffle interleaves the halves, starting with the leader" {
+  expect order(shuffle(none, :top), 6) == "1 4 2 5 3 6"
+  expect order(shuffle(none, :bottom), 6) == "4 1 5 2 6 3"
+  expect order(shuffle(:top, :top), 5) == "1 4 2 5 3"
+  expect order(shuffle(:bottom, :bottom), 5) == "3 1 4 2 5"
+  expect order(shuffle(:bottom, :bottom), 1) == "1"
+}
+
+test "an impossible shuffle is refused" {
+  expect refusal_of(shuffle(:top, :bottom), 5) == :smaller_half_leads
+  expect refusal_of(shuffle(:bottom, :top), 5) == :smaller_half_leads
+  expect refusal_of(shuffle(none, each(Half.all)), 5) == :halves_are_unequal
+  expect refusal_of(shuffle(each(Half.all), each(Half.all)), 6) == :halves_are_equal
+}

@@ -4,7 +4,7 @@ part read_moves, read_reveal
 
 import ./cards { card_named }
 import ./ending { Demand, Ending }
-import ./moves { Action, Facing, Group, Move, Packet, Placement, Refusal, deck }
+import ./moves { Action, Facing, Group, Half, Move, Packet, Placement, Refusal, Shuffle, deck }
 import ./routine { Routine }
 import ./words { Mistake, Words }
 

@@ -69,3 +69,30 @@ test "a refusal names its line, counting comments and blank lines" {
   expect read_trick("\u{feff}# A trick\r\ndeck 9\r\n\r\n  cut 10\r\n") fails rejection
     and rejection.message() == "line 4, `cut 10`: the deck has only 9 cards"
 }
+
+test "a shuffle says which half leads, and in an odd packet which is larger" {
+  shown = "reveal AS KH face down"
+  expect outcome("deck 6; shuffle {each("top leads", "out")}; {shown}") == "1 AS down, 4 KH down"
+  expect outcome("deck 6; shuffle {each("bottom leads", "in")}; {shown}") == "1 KH down, 4 AS down"
+  expect outcome("deck 7; shuffle top larger, top leads; {shown}") == "1 AS down, 5 KH down"
+  expect outcome("deck 7; shuffle in, bottom larger; {shown}") == "1 KH down, 4 AS down"
+}
+
+test "eight out-shuffles restore a deck, and 26 in-shuffles reverse it" {
+  shown = "reveal AS KH face down at 7"
+  expect outcome("deck 52; {"shuffle out; ".repeat(8)}{shown}") == "7 AS down, 8 KH down"
+  expect outcome("deck 52; {"shuffle in; ".repeat(26)}{shown}") == "45 KH down, 46 AS down"
+}
+
+test "a shuffle that's impossible or unclear is refused" {
+  expect outcome("deck 7; shuffle top larger, bottom leads")
+    == "the deck has 7 cards, so the larger half has to lead, or two of its cards would end up together"
+  expect outcome("deck 7; shuffle out")
+    == "the deck has 7 cards, so one half is larger: say `top larger` or `bottom larger`"
+  expect outcome("deck 6; shuffle top larger, out")
+    == "the deck has 6 cards, so its halves are equal, and neither is larger"
+  expect outcome("deck 7; shuffle top larger")
+    == "expected `top leads`, `bottom leads`, `out` or `in`, but the line ends"
+  expect outcome("deck 6; shuffle in out") == "say only once which half leads"
+  expect outcome("deck 6; shuffle top") == "expected `larger` or `leads`, but the line ends"
+}

@@ -4,7 +4,8 @@ part of notation
 fn Reader.read_move(edit self, edit words: Words) {
   if words.accept("cut") { return @read_cut(edit words) }
   if words.accept("turn") { return @read_turn(edit words) }
-  fail words.expected("`cut`, `turn over` or `reveal`")
+  if words.accept("shuffle") { return @read_shuffle(edit words) }
+  fail words.expected("`cut`, `turn over`, `shuffle` or `reveal`")
 }
 
 // cut COUNT
@@ -49,6 +50,46 @@ fn read_selection(edit words: Words) -> Selection {
   :from_top(Group { above: first, count: last - first + 1 })
 }
 
+// shuffle [top|bottom larger,] top|bottom leads
+//
+// The two parts may be in either order. `out` is short for `top leads`, and `in` for
+// `bottom leads`.
+fn Reader.read_shuffle(edit self, edit words: Words) {
+  source = @the_deck()
+  var larger: Half? = none, leader: Half? = none
+  while words.peek() is not none {
+    (half, role) = read_half(edit words)
+    edit chosen = if role == :larger { larger } else { leader }
+    if chosen is not none {
+      fail Mistake { message: "say only once which half {role.verb}" }
+    }
+
+    chosen = half
+  }
+
+  shuffle = Shuffle { larger, leader: leader else fail words.expected(leader_form) }
+  @perform(source, :shuffle(shuffle))
+}
+
+const leader_form = "`top leads`, `bottom leads`, `out` or `in`"
+
+table Role | verb: Str {
+  larger   | "is larger"
+  leader   | "leads"
+}
+
+fn read_half(edit words: Words) -> (Half, Role) {
+  if words.accept("out") { return (:top, :leader) }
+  if words.accept("in") { return (:bottom, :leader) }
+  half = Half.all.first_where(half => words.is_at(half.name))
+    else fail words.expected("`top larger`, `bottom larger`, {leader_form}")
+
+  words.skip()
+  if words.accept("larger") { return (half, :larger) }
+  if words.accept("leads") { return (half, :leader) }
+  fail words.expected("`larger` or `leads`")
+}
+
 fn Reader.perform(edit self, source: Named, take action: Action) {
   @routine.add(Move { packet: source.packet, action }) catch refusal {
     fail explain(refusal, source)
@@ -56,7 +97,12 @@ fn Reader.perform(edit self, source: Named, take action: Action) {
 }
 
 fn explain(refusal: Refusal, source: Named) -> Mistake {
-  match refusal {
-    :too_few_cards => source.too_few_cards()
+  consequence = match refusal {
+    :too_few_cards => return source.too_few_cards()
+    :halves_are_equal => "its halves are equal, and neither is larger"
+    :halves_are_unequal => "one half is larger: say `top larger` or `bottom larger`"
+    :smaller_half_leads => "the larger half has to lead, or two of its cards would end up together"
   }
+
+  Mistake { message: "{source.title} has {source.size.with_noun("card")}, so {consequence}" }
 }
