@@ -23,6 +23,7 @@ pub type Action =
   | cut(Size)    // Moves that many cards from the top to the bottom.
   | turn(Group)  // Turns the group over where it lies.
   | shuffle(Shuffle)
+  | deal(Deal)
 
 // Some cards that lie together in a packet, with `above` cards on top of them.
 pub data Group { above: Size, count: Size }
@@ -33,8 +34,19 @@ pub type Half = top | bottom
 // are meant to be equal.
 pub data Shuffle { larger: Half?, leader: Half }
 
+// Cards go one at a time from the top of the packet onto each of the piles in rotation. If
+// `is_turning`, each card is turned over as it's dealt.
+pub data Deal { count: Size, piles: List<Packet>, is_turning: Bool }
+
 // Why a move can't be done.
-pub type Refusal = too_few_cards | halves_are_equal | halves_are_unequal | smaller_half_leads
+pub type Refusal =
+  | too_few_cards
+  | halves_are_equal
+  | halves_are_unequal
+  | smaller_half_leads
+  | no_piles
+  | onto_itself
+  | repeated_pile
 
 // Returns why the move can't be done to a packet of `size` cards, or none if it can.
 pub fn Move.refusal(self, size: Size) -> Refusal? {
@@ -42,6 +54,12 @@ pub fn Move.refusal(self, size: Size) -> Refusal? {
     :cut(count) => count
     :turn(group) => group.above + group.count
     :shuffle(shuffle) => return shuffle.refusal(size)
+    :deal(deal) => {
+      if deal.piles.is_empty() { return :no_piles }
+      if deal.piles.has(@packet) { return :onto_itself }
+      if has_repeat(deal.piles) { return :repeated_pile }
+      deal.count
+    }
   }
 
   if needed > size { :too_few_cards } else { none }
@@ -54,11 +72,32 @@ fn Shuffle.refusal(self, size: Size) -> Refusal? {
   if larger != @leader { :smaller_half_leads } else { none }
 }
 
+pub fn has_repeat(packets: [Packet]) -> Bool { Set.of(packets).size < packets.size }
+
+// Some cards that go from a move's own packet to the top of another.
+pub data Transfer { onto: Packet, count: Size }
+
+pub fn Move.transfers(self) -> List<Transfer> {
+  match @action {
+    :cut(_) | :turn(_) | :shuffle(_) => []
+    :deal(deal) => List.filled_by(deal.piles.size, seat => {
+      Transfer { onto: deal.piles[seat], count: deal.share(seat) }
+    })
+  }
+}
+
+// Returns how many cards are dealt to a pile. Its seat is its index in `piles`.
+fn Deal.share(self, seat: Size) -> Size {
+  full_rounds = @count / @piles.size
+  if seat < @count % @piles.size { full_rounds + 1 } else { full_rounds }
+}
+
 // Returns how a card lay before the move, given how it lies after it. `size` is the number of
 // cards that the move's own packet had beforehand.
 pub fn Move.undo(self, size: Size, after: Placement) -> Placement {
-  if after.packet != @packet { return after }
   match @action {
+    :deal(deal) => deal.undo(@packet, after)
+    _ if after.packet != @packet => after
     :cut(count) => Placement { ..after, depth: depth_before_cut(count, size, after.depth) }
     :turn(group) => undo_turn(group, after)
     :shuffle(shuffle) => Placement { ..after, depth: shuffle.depth_before(size, after.depth) }
@@ -85,4 +124,15 @@ fn Shuffle.depth_before(self, size: Size, depth: Size) -> Size {
   is_from_leader = depth % 2 == 0
   is_from_top = is_from_leader == (@leader == :top)
   if is_from_top { depth / 2 } else { top_size + depth / 2 }
+}
+
+fn Deal.undo(self, source: Packet, after: Placement) -> Placement {
+  if after.packet == source { return Placement { ..after, depth: after.depth + @count } }
+  seat = @piles.find(after.packet) else return after
+  share = @share(seat)
+  if after.depth >= share { return Placement { ..after, depth: after.depth - share } }
+
+  round = share - 1 - after.depth  // The pile's top card came in the last round that reached it.
+  facing = if @is_turning { flipped(after.facing) } else { after.facing }
+  Placement { packet: source, depth: round * @piles.size + seat, facing }
 }

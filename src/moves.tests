@@ -53,3 +53,23 @@ test "an impossible shuffle is refused" {
   expect refusal_of(shuffle(none, each(Half.all)), 5) == :halves_are_unequal
   expect refusal_of(shuffle(each(Half.all), each(Half.all)), 6) == :halves_are_equal
 }
+
+fn deal(count: Size, piles: [Packet], is_turning: Bool = false) -> Action {
+  :deal(Deal { count, piles, is_turning })
+}
+
+test "a deal goes round the piles, and reverses the cards in each" {
+  expect origins(deal(7, [1, 2, 3]), 9, 1, 3) == "7 4 1"
+  expect origins(deal(7, [1, 2, 3]), 9, 2, 2) == "5 2"
+  expect origins(deal(7, [1, 2, 3]), 9, 3, 2) == "6 3"
+  expect origins(deal(7, [1, 2, 3]), 9, deck, 2) == "8 9"
+  expect origins(deal(3, [1], is_turning: true), 9, 1, 3) == "3* 2* 1*"
+}
+
+test "a deal needs enough cards, and piles that are all different" {
+  expect refusal_of(deal(5, [1, 2]), 5) is none
+  expect refusal_of(deal(6, [1, 2]), 5) == :too_few_cards
+  expect refusal_of(deal(5, []), 5) == :no_piles
+  expect refusal_of(deal(5, [1, deck]), 5) == :onto_itself
+  expect refusal_of(deal(5, [1, 2, 1]), 5) == :repeated_pile
+}

@@ -1,10 +1,12 @@
 // Reads a trick from its file, which has the deck's size, then the moves, and then the reveal.
 // README.md describes the notation.
-part read_moves, read_reveal
+part packet_names, read_moves, read_reveal
 
 import ./cards { card_named }
 import ./ending { Demand, Ending }
-import ./moves { Action, Facing, Group, Half, Move, Packet, Placement, Refusal, Shuffle, deck }
+import ./moves {
+  Action, Deal, Facing, Group, Half, Move, Packet, Placement, Refusal, Shuffle, deck,
+}
 import ./routine { Routine }
 import ./words { Mistake, Words }
 
@@ -22,10 +24,7 @@ pub fn Rejection.message(self) -> Text {
 }
 
 // The trick so far.
-type Reader { routine: Routine, ending: Ending }
-
-// A packet, with what a message calls it and how many cards it has now.
-data Named { packet: Packet, title: Text, size: Size }
+type Reader { routine: Routine, ending: Ending, piles: Map<Text, Packet> = Map() }
 
 pub fn read_trick(text: Str) -> Trick {
   var started: Reader? = none
@@ -66,19 +65,6 @@ fn Reader.read_statement(edit self, edit words: Words) {
   if words.accept("reveal") { return @read_reveal(edit words) }
   if not @ending.demands.is_empty() { fail words.expected("`reveal`, since the moves are over") }
   @read_move(edit words)
-}
-
-fn Reader.the_deck(self) -> Named {
-  Named { packet: deck, title: "the deck", size: @routine.size_of(deck) }
-}
-
-fn Named.bottom(self, count: Size) -> Group {
-  if count > @size { fail @too_few_cards() }
-  Group { above: @size - count, count }
-}
-
-fn Named.too_few_cards(self) -> Mistake {
-  Mistake { message: "{@title} has only {@size.with_noun("card")}" }
 }
 
 // Reads a position, which counts from 1 at the top, and returns how many cards are above it.

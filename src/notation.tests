@@ -96,3 +96,41 @@ test "a shuffle that's impossible or unclear is refused" {
   expect outcome("deck 6; shuffle in out") == "say only once which half leads"
   expect outcome("deck 6; shuffle top") == "expected `larger` or `leads`, but the line ends"
 }
+
+test "cards are dealt into named piles" {
+  expect outcome("deck 9; deal 7 into A B C; reveal AS KH face down at top of b")
+    == "2 KH down, 5 AS down"
+  expect outcome("deck 9; deal all into A turning each; reveal AS face up of A") == "9 AS down"
+  expect outcome("deck 9; deal 2 into A; deal 1 into A; reveal AS KH QD face up of A")
+    == "1 QD up, 2 KH up, 3 AS up"
+  expect outcome("deck 9; deal 3 into A; deal 2 from A into deck; reveal AS KH QD face up")
+    == "2 AS up, 3 KH up, 4 QD up"
+}
+
+test "each move works on a pile" {
+  move = each(
+    ("cut 1 of A", "3 AS up"),
+    ("turn over A", "1 AS down"),
+    ("turn over top 3 of A", "2 AS down"),
+    ("shuffle A in", "2 AS up"),
+  )
+
+  expect outcome("deck 9; deal 4 into A; {move.0}; reveal AS face up at top of A") == move.1
+}
+
+test "a deal that's impossible or unclear is refused" {
+  expect outcome("deck 9; deal 10 into A") == "the deck has only 9 cards"
+  expect outcome("deck 9; deal 4 into A deck") == "cards can't go from the deck onto itself"
+  expect outcome("deck 9; deal 4 into A B a") == "a pile is named twice"
+  expect outcome("deck 9; deal 4 into 2") == "expected the name of a pile, but found `2`"
+  expect outcome("deck 9; deal 4 into two piles")
+    == "expected the end of the line, but found `piles`"
+  expect outcome("deck 9; deal 4 into A face up")
+    == "expected the end of the line, but found `face`"
+}
+
+test "a packet has to exist and have cards" {
+  expect outcome("deck 9; cut 1 of A") == "there's no pile A"
+  expect outcome("deck 9; deal all into A; turn over") == "the deck has no cards"
+  expect outcome("deck 9; deal 1 into A B; reveal AS face up of B") == "pile B has no cards"
+}

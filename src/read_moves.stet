@@ -5,22 +5,25 @@ fn Reader.read_move(edit self, edit words: Words) {
   if words.accept("cut") { return @read_cut(edit words) }
   if words.accept("turn") { return @read_turn(edit words) }
   if words.accept("shuffle") { return @read_shuffle(edit words) }
-  fail words.expected("`cut`, `turn over`, `shuffle` or `reveal`")
+  if words.accept("deal") { return @read_deal(edit words) }
+  fail words.expected("`cut`, `turn over`, `shuffle`, `deal` or `reveal`")
 }
 
-// cut COUNT
+// cut COUNT [of PACKET]
 fn Reader.read_cut(edit self, edit words: Words) {
   count = words.number("the number of cards to cut")
-  source = @the_deck()
+  source = @read_source_after(edit words, "of")
   words.end()
   @perform(source, :cut(count))
 }
 
-// turn over [top COUNT | bottom COUNT | POSITION [to POSITION]]
+// turn over [PACKET]
+// turn over top COUNT | bottom COUNT | POSITION [to POSITION] [of PACKET]
 fn Reader.read_turn(edit self, edit words: Words) {
   words.keyword("over")
   selection = read_selection(edit words)
-  source = @the_deck()
+  is_named = if selection is :whole { words.peek() is not none } else { words.accept("of") }
+  source = @read_source(edit words, is_named)
   words.end()
   group = match selection {
     :whole => Group { above: 0, count: source.size }
@@ -50,12 +53,13 @@ fn read_selection(edit words: Words) -> Selection {
   :from_top(Group { above: first, count: last - first + 1 })
 }
 
-// shuffle [top|bottom larger,] top|bottom leads
+// shuffle [PACKET] [top|bottom larger,] top|bottom leads
 //
 // The two parts may be in either order. `out` is short for `top leads`, and `in` for
 // `bottom leads`.
 fn Reader.read_shuffle(edit self, edit words: Words) {
-  source = @the_deck()
+  is_named = peek_name(words) is not none
+  source = @read_source(edit words, is_named)
   var larger: Half? = none, leader: Half? = none
   while words.peek() is not none {
     (half, role) = read_half(edit words)
@@ -90,6 +94,25 @@ fn read_half(edit words: Words) -> (Half, Role) {
   fail words.expected("`larger` or `leads`")
 }
 
+// deal COUNT|all [from PACKET] into PACKET... [turning each]
+fn Reader.read_deal(edit self, edit words: Words) {
+  (source, count) = @read_cards_taken(edit words)
+  words.keyword("into")
+  var piles: List<Packet> = [@read_destination(edit words)]
+  while peek_name(words) is not none { piles.push(@read_destination(edit words)) }
+  is_turning = words.accept("turning")
+  if is_turning { words.keyword("each") }
+  words.end()
+  @perform(source, :deal(Deal { count, piles, is_turning }))
+}
+
+// COUNT|all [from PACKET]
+fn Reader.read_cards_taken(self, edit words: Words) -> (Named, Size) {
+  count: Size? = if words.accept("all") { none } else { words.number("a number of cards or `all`") }
+  source = @read_source_after(edit words, "from")
+  (source, count else source.size)
+}
+
 fn Reader.perform(edit self, source: Named, take action: Action) {
   @routine.add(Move { packet: source.packet, action }) catch refusal {
     fail explain(refusal, source)
@@ -97,12 +120,17 @@ fn Reader.perform(edit self, source: Named, take action: Action) {
 }
 
 fn explain(refusal: Refusal, source: Named) -> Mistake {
-  consequence = match refusal {
+  since = "{source.title} has {source.size.with_noun("card")}, so"
+  message = match refusal {
     :too_few_cards => return source.too_few_cards()
-    :halves_are_equal => "its halves are equal, and neither is larger"
-    :halves_are_unequal => "one half is larger: say `top larger` or `bottom larger`"
-    :smaller_half_leads => "the larger half has to lead, or two of its cards would end up together"
+    :halves_are_equal => "{since} its halves are equal, and neither is larger"
+    :halves_are_unequal => "{since} one half is larger: say `top larger` or `bottom larger`"
+    :smaller_half_leads =>
+      "{since} the larger half has to lead, or two of its cards would end up together"
+    :onto_itself => "cards can't go from {source.title} onto itself"
+    :repeated_pile => "a pile is named twice"
+    :no_piles => panic("a deal is read with at least one pile")
   }
 
-  Mistake { message: "{source.title} has {source.size.with_noun("card")}, so {consequence}" }
+  Mistake { message }
 }

@@ -1,12 +1,12 @@
 // Reads the lines of the reveal.
 part of notation
 
-// reveal CARD... face up|down [at top | at bottom | at POSITION]
+// reveal CARD... face up|down [at top | at bottom | at POSITION] [of PACKET]
 fn Reader.read_reveal(edit self, edit words: Words) {
   cards = read_cards(edit words)
   facing = read_facing(edit words)
   first_depth = read_first_depth(edit words)
-  source = @the_deck()
+  source = @read_source_after(edit words, "of")
   words.end()
 
   above = first_depth else source.bottom(cards.size).above

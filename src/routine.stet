@@ -21,6 +21,11 @@ pub fn Routine.size_of(self, packet: Packet) -> Size { @sizes.get(packet) else 0
 pub fn Routine.add(edit self, take move: Move) {
   size = @size_of(move.packet)
   if move.refusal(size) is some(reason) { fail reason }
+  for transfer in move.transfers() {
+    @sizes[move.packet] = @size_of(move.packet) - transfer.count
+    @sizes[transfer.onto] = @size_of(transfer.onto) + transfer.count
+  }
+
   @steps.push(Step { move, size })
 }
 

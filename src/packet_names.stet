@@ -1,0 +1,66 @@
+// Reads the names of packets. Apart from the deck, each is a pile that the magician has named.
+part of notation
+
+// A packet, with what a message calls it and how many cards it has now.
+data Named { packet: Packet, title: Text, size: Size }
+
+const name_bytes = ascii_set_where(c => c is 'a'..='z' | 'A'..='Z' | '0'..='9' | '_' | '-')
+
+// These can't name a pile. Some aren't in the notation, but would make a slip such as
+// `deal 6 into two piles` or `deal 6 into A and B` mean something that was never intended.
+const reserved_words: List<Text> = [
+  "all", "and", "at", "bottom", "down", "each", "face", "from", "in", "into", "of", "on", "onto",
+  "out", "over", "pile", "piles", "the", "to", "top", "turning", "up",
+]
+
+// Returns the next word if it could name a packet.
+fn peek_name(words: Words) -> Str? {
+  word = try words.peek()
+  is_name = word[0].is_letter() and word.bytes.all(byte => name_bytes.has(byte))
+  if is_name and not reserved_words.has(word.lower_ascii()) { word } else { none }
+}
+
+fn Reader.the_deck(self) -> Named {
+  Named { packet: deck, title: "the deck", size: @routine.size_of(deck) }
+}
+
+// Reads the name of a packet that has been made already, though it may be empty now.
+fn Reader.read_packet(self, edit words: Words) -> Named {
+  if words.accept("deck") { return @the_deck() }
+  name = peek_name(words) else fail words.expected("the name of a pile")
+  packet = @piles.get(name.lower_ascii()) else fail Mistake { message: "there's no pile {name}" }
+  words.skip()
+  Named { packet, title: "pile {name}", size: @routine.size_of(packet) }
+}
+
+// Reads the name of a packet to put cards on. A new name starts a new pile.
+fn Reader.read_destination(edit self, edit words: Words) -> Packet {
+  if not words.is_at("deck") and peek_name(words) is some(name) {
+    unused = @piles.size + 1
+    _ = @piles.get_or_insert(name.lower_ascii(), unused)
+  }
+
+  @read_packet(edit words).packet
+}
+
+// Reads which packet a line works on, if `is_named`. Otherwise it works on the deck.
+fn Reader.read_source(self, edit words: Words, is_named: Bool) -> Named {
+  source = if is_named { @read_packet(edit words) } else { @the_deck() }
+  if source.size == 0 { fail Mistake { message: "{source.title} has no cards" } }
+  source
+}
+
+// Reads a source such as `of A`, which may be left out.
+fn Reader.read_source_after(self, edit words: Words, preposition: Str) -> Named {
+  is_named = words.accept(preposition)
+  @read_source(edit words, is_named)
+}
+
+fn Named.bottom(self, count: Size) -> Group {
+  if count > @size { fail @too_few_cards() }
+  Group { above: @size - count, count }
+}
+
+fn Named.too_few_cards(self) -> Mistake {
+  Mistake { message: "{@title} has only {@size.with_noun("card")}" }
+}
