@@ -24,6 +24,7 @@ pub type Action =
   | turn(Group)  // Turns the group over where it lies.
   | shuffle(Shuffle)
   | deal(Deal)
+  | lift(Transfer)  // Moves the top cards as a block, which keeps their order.
 
 // Some cards that lie together in a packet, with `above` cards on top of them.
 pub data Group { above: Size, count: Size }
@@ -37,6 +38,9 @@ pub data Shuffle { larger: Half?, leader: Half }
 // Cards go one at a time from the top of the packet onto each of the piles in rotation. If
 // `is_turning`, each card is turned over as it's dealt.
 pub data Deal { count: Size, piles: List<Packet>, is_turning: Bool }
+
+// Some cards that go from a move's own packet to the top of another.
+pub data Transfer { onto: Packet, count: Size }
 
 // Why a move can't be done.
 pub type Refusal =
@@ -60,6 +64,10 @@ pub fn Move.refusal(self, size: Size) -> Refusal? {
       if has_repeat(deal.piles) { return :repeated_pile }
       deal.count
     }
+    :lift(lift) => {
+      if lift.onto == @packet { return :onto_itself }
+      lift.count
+    }
   }
 
   if needed > size { :too_few_cards } else { none }
@@ -74,12 +82,10 @@ fn Shuffle.refusal(self, size: Size) -> Refusal? {
 
 pub fn has_repeat(packets: [Packet]) -> Bool { Set.of(packets).size < packets.size }
 
-// Some cards that go from a move's own packet to the top of another.
-pub data Transfer { onto: Packet, count: Size }
-
 pub fn Move.transfers(self) -> List<Transfer> {
   match @action {
     :cut(_) | :turn(_) | :shuffle(_) => []
+    :lift(lift) => [lift]
     :deal(deal) => List.filled_by(deal.piles.size, seat => {
       Transfer { onto: deal.piles[seat], count: deal.share(seat) }
     })
@@ -97,6 +103,7 @@ fn Deal.share(self, seat: Size) -> Size {
 pub fn Move.undo(self, size: Size, after: Placement) -> Placement {
   match @action {
     :deal(deal) => deal.undo(@packet, after)
+    :lift(lift) => undo_lift(lift, @packet, after)
     _ if after.packet != @packet => after
     :cut(count) => Placement { ..after, depth: depth_before_cut(count, size, after.depth) }
     :turn(group) => undo_turn(group, after)
@@ -135,4 +142,14 @@ fn Deal.undo(self, source: Packet, after: Placement) -> Placement {
   round = share - 1 - after.depth  // The pile's top card came in the last round that reached it.
   facing = if @is_turning { flipped(after.facing) } else { after.facing }
   Placement { packet: source, depth: round * @piles.size + seat, facing }
+}
+
+fn undo_lift(lift: Transfer, source: Packet, after: Placement) -> Placement {
+  if after.packet == source {
+    return Placement { ..after, depth: after.depth + lift.count }
+  }
+
+  if after.packet != lift.onto { return after }
+  if after.depth < lift.count { return Placement { ..after, packet: source } }
+  Placement { ..after, depth: after.depth - lift.count }
 }

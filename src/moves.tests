@@ -73,3 +73,11 @@ test "a deal needs enough cards, and piles that are all different" {
   expect refusal_of(deal(5, [1, deck]), 5) == :onto_itself
   expect refusal_of(deal(5, [1, 2, 1]), 5) == :repeated_pile
 }
+
+test "a lifted block keeps its order" {
+  lift = Action.lift(Transfer { onto: 1, count: 3 })
+  expect origins(lift, 5, 1, 3) == "1 2 3"
+  expect origins(lift, 5, deck, 2) == "4 5"
+  expect refusal_of(lift, 2) == :too_few_cards
+  expect refusal_of(:lift(Transfer { onto: deck, count: 1 }), 5) == :onto_itself
+}

@@ -5,7 +5,7 @@ part packet_names, read_moves, read_reveal
 import ./cards { card_named }
 import ./ending { Demand, Ending }
 import ./moves {
-  Action, Deal, Facing, Group, Half, Move, Packet, Placement, Refusal, Shuffle, deck,
+  Action, Deal, Facing, Group, Half, Move, Packet, Placement, Refusal, Shuffle, Transfer, deck,
 }
 import ./routine { Routine }
 import ./words { Mistake, Words }

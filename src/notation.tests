@@ -134,3 +134,21 @@ test "a packet has to exist and have cards" {
   expect outcome("deck 9; deal all into A; turn over") == "the deck has no cards"
   expect outcome("deck 9; deal 1 into A B; reveal AS face up of B") == "pile B has no cards"
 }
+
+test "a block is lifted without changing its order" {
+  expect outcome("deck 9; lift 3 onto A; lift 2 onto A; reveal AS KH QD face up of A")
+    == "1 QD up, 4 AS up, 5 KH up"
+  expect outcome("deck 9; lift 3 onto A; lift all from A onto A")
+    == "cards can't go from pile A onto itself"
+}
+
+test "piles are gathered with the first one on top" {
+  dealt = "deck 4; deal 3 into A B C D"  // D is empty, and the deck has one card left.
+  shown = "reveal AS 2S 3S 4S face up"
+  expect outcome("{dealt}; gather C A D B; {shown}") == "1 2S up, 2 3S up, 3 AS up, 4 4S up"
+  expect outcome("{dealt}; gather A deck B C; {shown}") == "1 AS up, 2 3S up, 3 4S up, 4 2S up"
+  expect outcome("{dealt}; gather deck C A onto B; {shown} of B")
+    == "1 3S up, 2 4S up, 3 2S up, 4 AS up"
+  expect outcome("{dealt}; gather A B a") == "a pile is named twice"
+  expect outcome("{dealt}; gather A E") == "there's no pile E"
+}

@@ -4,6 +4,9 @@ part of notation
 // A packet, with what a message calls it and how many cards it has now.
 data Named { packet: Packet, title: Text, size: Size }
 
+// Holds the piles while they're gathered. It has no name, and it's empty between lines.
+const hand: Packet = 1
+
 const name_bytes = ascii_set_where(c => c is 'a'..='z' | 'A'..='Z' | '0'..='9' | '_' | '-')
 
 // These can't name a pile. Some aren't in the notation, but would make a slip such as
@@ -36,7 +39,7 @@ fn Reader.read_packet(self, edit words: Words) -> Named {
 // Reads the name of a packet to put cards on. A new name starts a new pile.
 fn Reader.read_destination(edit self, edit words: Words) -> Packet {
   if not words.is_at("deck") and peek_name(words) is some(name) {
-    unused = @piles.size + 1
+    unused = hand + 1 + @piles.size
     _ = @piles.get_or_insert(name.lower_ascii(), unused)
   }
 

@@ -6,7 +6,9 @@ fn Reader.read_move(edit self, edit words: Words) {
   if words.accept("turn") { return @read_turn(edit words) }
   if words.accept("shuffle") { return @read_shuffle(edit words) }
   if words.accept("deal") { return @read_deal(edit words) }
-  fail words.expected("`cut`, `turn over`, `shuffle`, `deal` or `reveal`")
+  if words.accept("lift") { return @read_lift(edit words) }
+  if words.accept("gather") { return @read_gather(edit words) }
+  fail words.expected("`cut`, `turn over`, `shuffle`, `deal`, `lift`, `gather` or `reveal`")
 }
 
 // cut COUNT [of PACKET]
@@ -104,6 +106,34 @@ fn Reader.read_deal(edit self, edit words: Words) {
   if is_turning { words.keyword("each") }
   words.end()
   @perform(source, :deal(Deal { count, piles, is_turning }))
+}
+
+// lift COUNT|all [from PACKET] onto PACKET
+fn Reader.read_lift(edit self, edit words: Words) {
+  (source, count) = @read_cards_taken(edit words)
+  words.keyword("onto")
+  onto = @read_destination(edit words)
+  words.end()
+  @perform(source, :lift(Transfer { onto, count }))
+}
+
+// gather PACKET... [onto PACKET]
+//
+// The piles are picked up last first, so that the first ends up on top. They pass through the hand
+// because the destination may be one of them.
+fn Reader.read_gather(edit self, edit words: Words) {
+  var piles: List<Named> = [@read_packet(edit words)]
+  while peek_name(words) is not none { piles.push(@read_packet(edit words)) }
+  onto = if words.accept("onto") { @read_destination(edit words) } else { deck }
+  words.end()
+  if moves.has_repeat(piles.map(pile => pile.packet)) { fail explain(:repeated_pile, piles[0]) }
+
+  for pile in reverse piles {
+    @perform(pile, :lift(Transfer { onto: hand, count: pile.size }))
+  }
+
+  held = Named { packet: hand, title: "the hand", size: @routine.size_of(hand) }
+  @perform(held, :lift(Transfer { onto, count: held.size }))
 }
 
 // COUNT|all [from PACKET]
