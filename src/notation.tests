@@ -152,3 +152,11 @@ test "piles are gathered with the first one on top" {
   expect outcome("{dealt}; gather A B a") == "a pile is named twice"
   expect outcome("{dealt}; gather A E") == "there's no pile E"
 }
+
+test "the rest of a packet can be made to face one way" {
+  expect outcome("deck 4; turn over top 2; reveal AS face up; reveal the rest face down")
+    == "1 any up, 2 AS down, 3 any down, 4 any down"
+  expect outcome("deck 4; deal 3 into A B; reveal the rest of A face up") == "1 any up, 3 any up"
+  expect outcome("deck 4; reveal the rest face down; reveal AS face up")
+    == "position 1 of the deck is already revealed"
+}

@@ -3,6 +3,7 @@ part of notation
 
 // reveal CARD... face up|down [at top | at bottom | at POSITION] [of PACKET]
 fn Reader.read_reveal(edit self, edit words: Words) {
+  if words.accept("the") { return @read_rest(edit words) }
   cards = read_cards(edit words)
   facing = read_facing(edit words)
   first_depth = read_first_depth(edit words)
@@ -12,6 +13,17 @@ fn Reader.read_reveal(edit self, edit words: Words) {
   above = first_depth else source.bottom(cards.size).above
   if above + cards.size > source.size { fail source.too_few_cards() }
   for index, card in cards { @demand(source, card, above + index, facing) }
+}
+
+// reveal the rest [of PACKET] face up|down
+fn Reader.read_rest(edit self, edit words: Words) {
+  words.keyword("rest")
+  source = @read_source_after(edit words, "of")
+  facing = read_facing(edit words)
+  words.end()
+  for depth in 0..source.size {
+    if not @ending.has_position(source.packet, depth) { @demand(source, none, depth, facing) }
+  }
 }
 
 // Reads one or more cards. `any` stands for a card whose name doesn't matter, and is read as none.
