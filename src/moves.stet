@@ -1,6 +1,9 @@
 // The moves, and how to follow one card backward through each of them.
 //
 // A move is undone by arithmetic on a card's position, so no packet is ever laid out in memory.
+part proofs/moves
+
+import ./hands { Card }
 
 // Packets are numbered. The trick starts with every card in the deck.
 pub type Packet = Size
@@ -54,6 +57,8 @@ pub type Refusal =
 
 // Returns why the move can't be done to a packet of `size` cards, or none if it can.
 pub fn Move.refusal(self, size: Size) -> Refusal? {
+  claim (result is none) == hands.is_possible(self, size)
+
   needed = match @action {
     :cut(count) => count
     :turn(group) => group.above + group.count
@@ -80,7 +85,20 @@ fn Shuffle.refusal(self, size: Size) -> Refusal? {
   if larger != @leader { :smaller_half_leads } else { none }
 }
 
-pub fn has_repeat(packets: [Packet]) -> Bool { Set.of(packets).size < packets.size }
+pub fn has_repeat(packets: [Packet]) -> Bool {
+  claim result == not hands.are_different(packets)
+
+  var seen = Set<Packet>()
+  for at, packet in packets {
+    invariant hands.are_different(packets[..at])
+    invariant every other: Packet { seen.has(other) == packets[..at].has(other) }
+
+    if seen.has(packet) { return true }
+    seen.add(packet)
+  }
+
+  false
+}
 
 pub fn Move.transfers(self) -> List<Transfer> {
   match @action {
