@@ -100,6 +100,16 @@ pub fn has_repeat(packets: [Packet]) -> Bool {
   false
 }
 
+// Returns how many cards leave the move's own packet.
+pub fn Move.cards_taken(self) -> Size {
+  match @action {
+    :cut(_) | :turn(_) | :shuffle(_) => 0
+    :deal(deal) => deal.count
+    :lift(lift) => lift.count
+  }
+}
+
+// Returns where those cards go.
 pub fn Move.transfers(self) -> List<Transfer> {
   match @action {
     :cut(_) | :turn(_) | :shuffle(_) => []

@@ -1,4 +1,7 @@
 // A routine is a deck's size, and a list of moves that can all be done to it in turn.
+part proofs/routine
+
+import ./hands { Card }
 import ./moves { Move, Packet, Placement, deck }
 
 // A move, with the number of cards that its packet had beforehand.
@@ -9,6 +12,35 @@ pub type Routine {
   pub readonly steps: List<Step>,
   sizes: Map<Packet, Size>,  // A packet that isn't listed has no cards.
 }
+  claim is_rehearsed(@deck_size, @steps)
+  claim every packet: Packet {
+    (@sizes.get(packet) else 0) == size_after(@deck_size, @steps, packet)
+  }
+
+// A packet's cards, from the top, once the hands have done the steps to the deck `start`.
+pub spec fn performed(start: [Card], steps: [Step], packet: Packet) -> [Card] {
+  last = steps.last() else return if packet == deck { start } else { [] }
+  earlier = steps[..steps.size - 1]
+  hands.after_move(
+    last.move,
+    packet,
+    performed(start, earlier, packet),
+    performed(start, earlier, last.move.packet),
+  )
+}
+
+// Whether two placements, each in its own cards, hold the same card, and are either both right or
+// both wrong about which way it faces.
+pub spec fn is_same_card(
+  cards: [Card],
+  at: Placement,
+  others: [Card],
+  other_at: Placement,
+) -> Bool {
+  at.depth < cards.size
+    and other_at.depth < others.size
+    and moves.corresponds(cards[at.depth], at.facing, others[other_at.depth], other_at.facing)
+}
 
 pub fn Routine.new(deck_size: Size) -> Routine {
   Routine { deck_size, steps: [], sizes: Map.of_pairs([(deck, deck_size)]) }
@@ -17,13 +49,36 @@ pub fn Routine.new(deck_size: Size) -> Routine {
 // Returns how many cards a packet has after the moves so far.
 pub fn Routine.size_of(self, packet: Packet) -> Size { @sizes.get(packet) else 0 }
 
+pub proof fn size_is_true(routine: Routine, start: [Card], packet: Packet) {
+  require start.size == routine.deck_size
+  claim routine.size_of(packet) == performed(start, routine.steps, packet).size
+
+  sizes_are_true(start, routine.steps, packet)
+}
+
 // Adds a move to the end, or fails with the reason why it can't be done.
 pub fn Routine.add(edit self, take move: Move) {
+  claim succeeds == hands.is_possible(old move, (old self).size_of(old move.packet))
+  claim if succeeds {
+    @steps == old @steps + [Step { move: old move, size: (old self).size_of(old move.packet) }]
+  } else {
+    @steps == old @steps
+  }
+
+  claim @deck_size == old @deck_size
+
   size = @size_of(move.packet)
   if move.refusal(size) is some(reason) { fail reason }
-  for transfer in move.transfers() {
-    @sizes[move.packet] = @size_of(move.packet) - transfer.count
-    @sizes[transfer.onto] = @size_of(transfer.onto) + transfer.count
+  @sizes[move.packet] = size - move.cards_taken()
+  transfers = move.transfers()
+  for at, transfer in transfers {
+    invariant every packet: Packet {
+      is_done = packet == move.packet or transfers[..at].any(done => done.onto == packet)
+      (@sizes.get(packet) else 0)
+        == (old self).size_of(packet) + if is_done { moves.size_change(move, packet) } else { 0 }
+    }
+
+    @sizes.get_or_insert(transfer.onto, 0) += transfer.count
   }
 
   @steps.push(Step { move, size })
@@ -32,8 +87,52 @@ pub fn Routine.add(edit self, take move: Move) {
 // Returns how a card has to lie in the starting deck, for the moves to leave it lying as `end`.
 pub fn Routine.trace_back(self, end: Placement) -> Placement {
   require end.depth < @size_of(end.packet)
+  claim result.packet == deck and result.depth < @deck_size
+  claim every start: List<Card> {
+    if start.size == @deck_size {
+      is_same_card(start, result, performed(start, @steps, end.packet), end)
+    }
+  }
 
   var placement = end
-  for step in reverse @steps { placement = step.move.undo(step.size, placement) }
+  for at, step in reverse @steps {
+    invariant is_rehearsed(@deck_size, @steps[..at])
+    invariant placement.depth < size_after(@deck_size, @steps[..at], placement.packet)
+    invariant every start: List<Card> {
+      if start.size == @deck_size {
+        is_same_card(
+          performed(start, @steps[..at], placement.packet),
+          placement,
+          performed(start, @steps, end.packet),
+          end,
+        )
+      }
+    }
+
+    before = step.move.undo(step.size, placement)
+    prove every start: List<Card> {
+      if start.size == @deck_size {
+        is_same_card(
+          performed(start, @steps[..at], before.packet),
+          before,
+          performed(start, @steps[..at + 1], placement.packet),
+          placement,
+        )
+      }
+    } by {
+      if start.size == @deck_size { one_step_back(start, @steps, at, placement, before) }
+    }
+
+    proof sizes_are_natural(@deck_size, @steps[..at], placement.packet)
+    proof moves.undo_stays_inside(
+      step.move,
+      step.size,
+      size_after(@deck_size, @steps[..at], placement.packet),
+      placement,
+      before,
+    )
+    placement = before
+  }
+
   placement
 }

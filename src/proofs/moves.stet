@@ -141,3 +141,17 @@ pub proof fn undo_finds_the_card(
     }
   }
 }
+
+pub proof fn undo_stays_inside(
+  move: Move,
+  size: Size,
+  own_size: Int,
+  after: Placement,
+  before: Placement,
+) {
+  require hands.is_possible(move, size), if after.packet == move.packet { own_size == size }
+  require after.depth < own_size + size_change(move, after.packet), own_size >= 0
+  require before == move.undo(size, after)
+  claim before.packet == move.packet or before.packet == after.packet
+  claim before.depth < if before.packet == move.packet { size } else { own_size }
+}
