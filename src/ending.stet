@@ -9,6 +9,20 @@ pub type Ending {
   positions: Set<(Packet, Size)> = Set(),
   cards: Set<Text> = Set(),
 }
+  claim every demand in @demands {
+    @positions.has((demand.placement.packet, demand.placement.depth))
+  }
+  claim every demand in @demands {
+    if demand.card is some(card) { @cards.has(card) }
+  }
+  claim every i in 0..@demands.size {
+    every j in 0..i { not clash(@demands[i], @demands[j]) }
+  }
+
+pub spec fn clash(a: Demand, b: Demand) -> Bool {
+  (a.placement.packet == b.placement.packet and a.placement.depth == b.placement.depth)
+    or (a.card is not none and a.card == b.card)
+}
 
 pub type Clash = position_taken | card_taken
 
@@ -20,6 +34,8 @@ pub fn Ending.has_position(self, packet: Packet, depth: Size) -> Bool {
 
 // Adds a demand, unless an earlier one has the same position or names the same card.
 pub fn Ending.add(edit self, take demand: Demand) {
+  claim @demands == if succeeds { old @demands + [old demand] } else { old @demands }
+
   Placement { packet, depth, .. } = demand.placement
   if @has_position(packet, depth) { fail Clash.position_taken }
   if demand.card is some(card) {

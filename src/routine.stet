@@ -2,7 +2,7 @@
 part proofs/routine
 
 import ./hands { Card }
-import ./moves { Move, Packet, Placement, deck }
+import ./moves { Move, Packet, Placement, Spot, deck, spot_of }
 
 // A move, with the number of cards that its packet had beforehand.
 pub data Step { move: Move, size: Size }
@@ -87,6 +87,7 @@ pub fn Routine.add(edit self, take move: Move) {
 // Returns how a card has to lie in the starting deck, for the moves to leave it lying as `end`.
 pub fn Routine.trace_back(self, end: Placement) -> Placement {
   require end.depth < @size_of(end.packet)
+  claim followed(@steps, spot_of(result)) == spot_of(end)
   claim result.packet == deck and result.depth < @deck_size
   claim every start: List<Card> {
     if start.size == @deck_size {
@@ -96,6 +97,7 @@ pub fn Routine.trace_back(self, end: Placement) -> Placement {
 
   var placement = end
   for at, step in reverse @steps {
+    invariant followed(@steps[at..], spot_of(placement)) == spot_of(end)
     invariant is_rehearsed(@deck_size, @steps[..at])
     invariant placement.depth < size_after(@deck_size, @steps[..at], placement.packet)
     invariant every start: List<Card> {
@@ -124,7 +126,7 @@ pub fn Routine.trace_back(self, end: Placement) -> Placement {
     }
 
     proof sizes_are_natural(@deck_size, @steps[..at], placement.packet)
-    proof moves.undo_stays_inside(
+    proof moves.undo_is_reversible(
       step.move,
       step.size,
       size_after(@deck_size, @steps[..at], placement.packet),

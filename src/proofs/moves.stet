@@ -8,9 +8,9 @@ pub spec fn share_of(count: Int, seats: Int, seat: Int) -> Int {
 }
 
 // How many cards a move adds to a packet other than its own.
-pub spec fn cards_received(move: Move, packet: Packet) -> Int {
+pub spec fn cards_received(move: Move, packet: Int) -> Int {
   match move.action {
-    :deal(deal) if deal.piles.find(packet) is some(seat) =>
+    :deal(deal) if deal.piles.find_where(pile => pile == packet) is some(seat) =>
       share_of(deal.count, deal.piles.size, seat)
     :lift(lift) if lift.onto == packet => lift.count
     else => 0
@@ -142,7 +142,7 @@ pub proof fn undo_finds_the_card(
   }
 }
 
-pub proof fn undo_stays_inside(
+pub proof fn undo_is_reversible(
   move: Move,
   size: Size,
   own_size: Int,
@@ -154,4 +154,45 @@ pub proof fn undo_stays_inside(
   require before == move.undo(size, after)
   claim before.packet == move.packet or before.packet == after.packet
   claim before.depth < if before.packet == move.packet { size } else { own_size }
+  claim destination(move, size, spot_of(before)) == spot_of(after)
+}
+
+pub spec data Spot { packet: Int, depth: Int }
+
+pub spec fn spot_of(placement: Placement) -> Spot {
+  Spot { packet: placement.packet, depth: placement.depth }
+}
+
+// Where a move sends a card. It's the inverse of `undo`, which is why no two cards are ever traced
+// back to one position.
+pub spec fn destination(move: Move, size: Int, from: Spot) -> Spot {
+  depth = from.depth
+  if from.packet != move.packet {
+    return Spot { ..from, depth: depth + cards_received(move, from.packet) }
+  }
+
+  match move.action {
+    :cut(count) => Spot {
+      ..from,
+      depth: if depth < count { depth + size - count } else { depth - count },
+    }
+    :turn(group) if group.above <= depth < group.above + group.count => Spot {
+      ..from,
+      depth: 2 * group.above + group.count - 1 - depth,
+    }
+    :shuffle(shuffle) => {
+      split = hands.top_half_size(shuffle, size)
+      lag = if (depth < split) == (shuffle.leader == :top) { 0 } else { 1 }
+      Spot { ..from, depth: 2 * (if depth < split { depth } else { depth - split }) + lag }
+    }
+    :deal(deal) if 0 <= depth < deal.count and deal.piles.size > 0 => {
+      seats = deal.piles.size
+      Spot {
+        packet: deal.piles[depth % seats],
+        depth: share_of(deal.count, seats, depth % seats) - 1 - depth / seats,
+      }
+    }
+    :lift(lift) if depth < lift.count => Spot { packet: lift.onto, depth }
+    else => Spot { ..from, depth: depth - cards_given(move) }
+  }
 }

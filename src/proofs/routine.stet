@@ -61,3 +61,9 @@ proof fn one_step_back(start: [Card], steps: [Step], at: Int, after: Placement, 
     performed(start, steps[..at], step.move.packet),
   )
 }
+
+// Where the steps send a card.
+pub spec fn followed(steps: [Step], from: Spot) -> Spot {
+  first = steps.first() else return from
+  followed(steps[1..], moves.destination(first.move, first.size, from))
+}
