@@ -90,7 +90,6 @@ pub fn has_repeat(packets: [Packet]) -> Bool {
 
   var seen = Set<Packet>()
   for at, packet in packets {
-    invariant hands.are_different(packets[..at])
     invariant every other: Packet { seen.has(other) == packets[..at].has(other) }
 
     if seen.has(packet) { return true }

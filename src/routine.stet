@@ -87,6 +87,8 @@ pub fn Routine.add(edit self, take move: Move) {
 // Returns how a card has to lie in the starting deck, for the moves to leave it lying as `end`.
 pub fn Routine.trace_back(self, end: Placement) -> Placement {
   require end.depth < @size_of(end.packet)
+
+  // Since the moves take the result to `end`, no other end is traced back to the same position.
   claim followed(@steps, spot_of(result)) == spot_of(end)
   claim result.packet == deck and result.depth < @deck_size
   claim every start: List<Card> {
@@ -97,6 +99,7 @@ pub fn Routine.trace_back(self, end: Placement) -> Placement {
 
   var placement = end
   for at, step in reverse @steps {
+    // The steps that have been undone would carry this placement forward to `end` again.
     invariant followed(@steps[at..], spot_of(placement)) == spot_of(end)
     invariant is_rehearsed(@deck_size, @steps[..at])
     invariant placement.depth < size_after(@deck_size, @steps[..at], placement.packet)

@@ -38,22 +38,12 @@ proof fn interleaved_at(leader: [Card], other: [Card], depth: Int) {
   if depth > 0 { interleaved_at(other, leader[1..], depth - 1) }
 }
 
-proof fn one_more_card(count: Int, seats: Int, seat: Int) {
-  require count >= 0, 0 <= seat < seats
-  claim share_of(count + 1, seats, seat)
-    == share_of(count, seats, seat) + if count % seats == seat { 1 } else { 0 }
-  claim if count % seats == seat { share_of(count, seats, seat) * seats + seat == count }
-}
-
 proof fn dealt_size(deal: Deal, seat: Int, cards: [Card]) {
   require hands.are_different(deal.piles), 0 <= seat < deal.piles.size
   claim hands.dealt_to(deal.piles[seat], deal, cards).size
     == share_of(cards.size, deal.piles.size, seat)
 
-  if cards.size > 0 {
-    dealt_size(deal, seat, cards[..cards.size - 1])
-    one_more_card(cards.size - 1, deal.piles.size, seat)
-  }
+  if cards.size > 0 { dealt_size(deal, seat, cards[..cards.size - 1]) }
 }
 
 proof fn nothing_dealt(pile: Packet, deal: Deal, cards: [Card]) {
@@ -61,6 +51,7 @@ proof fn nothing_dealt(pile: Packet, deal: Deal, cards: [Card]) {
   claim hands.dealt_to(pile, deal, cards).size == 0
 }
 
+// The card at `depth` in a seat's pile is the one that was dealt from depth `from`.
 proof fn dealt_at(deal: Deal, seat: Int, cards: [Card], depth: Int, from: Int) {
   require hands.are_different(deal.piles), 0 <= seat < deal.piles.size
   require 0 <= depth < share_of(cards.size, deal.piles.size, seat)
@@ -70,9 +61,7 @@ proof fn dealt_at(deal: Deal, seat: Int, cards: [Card], depth: Int, from: Int) {
   claim hands.dealt_to(deal.piles[seat], deal, cards)[depth]
     == if deal.is_turning { hands.turned(cards[from]) } else { cards[from] }
 
-  dealt_size(deal, seat, cards)
   last = cards.size - 1
-  one_more_card(last, deal.piles.size, seat)
   if last % deal.piles.size != seat {
     dealt_at(deal, seat, cards[..last], depth, from)
   } else if depth > 0 {
@@ -93,11 +82,12 @@ pub proof fn sizes_after_move(move: Move, packet: Packet, own: [Card], source: [
   }
 }
 
-// Whether `a` and `b` are the same card, and `a` faces as `at` says just if `b` faces as `bt` says.
+// Whether `a` and `b` are the same card, and either both or neither face as they're said to.
 pub spec fn corresponds(a: Card, a_facing: Facing, b: Card, b_facing: Facing) -> Bool {
   a.name == b.name and (a.is_face_up == (a_facing == :up)) == (b.is_face_up == (b_facing == :up))
 }
 
+// `own` and `source` are the cards that `after`'s packet and the move's packet had beforehand.
 pub proof fn undo_finds_the_card(
   move: Move,
   size: Size,
@@ -157,6 +147,7 @@ pub proof fn undo_is_reversible(
   claim destination(move, size, spot_of(before)) == spot_of(after)
 }
 
+// A placement without its facing.
 pub spec data Spot { packet: Int, depth: Int }
 
 pub spec fn spot_of(placement: Placement) -> Spot {

@@ -49,9 +49,7 @@ proof fn one_step_back(start: [Card], steps: [Step], at: Int, after: Placement, 
   )
 
   step = steps[at]
-  prove steps[..at + 1][..at] == steps[..at]
   sizes_are_true(start, steps[..at], after.packet)
-  sizes_are_true(start, steps[..at], step.move.packet)
   moves.undo_finds_the_card(
     step.move,
     step.size,
