@@ -1,0 +1,32 @@
+#!/bin/sh
+# Runs very large tricks through the built program, $PROGRAM. Each has an answer that's known.
+set -eu
+
+expect_listing() {
+  printf 'Starting order, from the top of the deck:\n' > expected
+  printf '%s\n' "$@" >> expected
+  "$PROGRAM" trick > out
+  diff expected out
+}
+
+repeat() { awk -v n="$1" -v line="$2" 'BEGIN { while (n-- > 0) print line }'; }
+
+# Eight out-shuffles restore 52 cards, so a million do too.
+{ echo 'deck 52'; repeat 1000000 'shuffle out'; echo 'reveal AS face up at 2'; } > trick
+expect_listing '     1  free' '     2  AS face up' '  3-52  free (50 cards)'
+
+# The largest deck has 2^56 cards, which 56 in-shuffles reverse.
+{ echo 'deck 72057594037927936'; repeat 56 'shuffle in'; echo 'reveal AS face up'; } > trick
+expect_listing \
+  '  1-72057594037927935  free (72057594037927935 cards)' \
+  '    72057594037927936  AS face up'
+
+# Every one of a million cards is traced back.
+cat > trick <<'END'
+deck 1000000
+deal all into A B turning each
+gather B A
+reveal AS face up
+reveal the rest face up
+END
+expect_listing '  1-999999  any card face down (999999 cards)' '   1000000  AS face down'
