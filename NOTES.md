@@ -17,3 +17,15 @@
    the deck.
 5. A move that can't be done, such as an impossible shuffle, is refused by name, and no deck is
    printed. A move that can be done isn't refused as impossible.
+
+## Other rules
+- Only the first mistake in a file is reported.
+- A move or a reveal that works on an empty packet is refused, since it's nearly always a slip. An
+  empty pile may still be gathered.
+- A count may be 0, and a cut may be of the whole packet. Neither changes anything.
+- A packet of one card can be shuffled, and its larger half is that card.
+- A pile can't be named twice in one deal or one gather.
+- A trick has to reveal something. The piles needn't be gathered first.
+- A name in quotes is compared exactly as it's written, so `"AS"`, `"as"` and `AS` are three cards.
+  It can't be blank, or hold control characters.
+- A number can be at most 2^56.

@@ -10,7 +10,7 @@ import ./planner { plan }
 
 // Prints the order to stack a deck in, so that a trick's moves end in its reveal.
 data Options {
-  file: cli.FileOrDash,  // the trick, or - for standard input
+  file: cli.FileOrDash,  // the trick, in README.md's notation, or - for standard input
 }
 
 Options is cli.Cli { file as "FILE" }

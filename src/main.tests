@@ -50,3 +50,29 @@ test "a reader that goes away ends the tool with 141" with scenarios {
     expect process.wait_for_exit(1m) == 141
   })
 }
+
+const four_aces: [u8] = embed "../examples/four-aces.trick"
+
+test "the examples in README.md" with scenarios {
+  with_tool(() => {
+    write_file("four-aces.trick", four_aces)
+    expect run_command("four-aces.trick").stdout == """
+      Starting order, from the top of the deck:
+         1-13  free (13 cards)
+           14  AD face down
+           15  free
+           16  AH face down
+        17-41  free (25 cards)
+           42  AC face down
+           43  free
+           44  AS face down
+        45-52  free (8 cards)
+
+      """
+    expect run_command("-", input: "deck 51\nshuffle top larger, bottom leads\n") == failure(
+      1,
+      "line 2, `shuffle top larger, bottom leads`: the deck has 51 cards, so the larger half has "
+        + "to lead, or two of its cards would end up together",
+    )
+  })
+}
