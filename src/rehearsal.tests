@@ -4,7 +4,8 @@ import ./listing { listing }
 import ./mat { Amount, Card, Gesture, Mat, Pile, Side, Span }
 import ./notation { read_trick }
 import ./planner { plan }
-import ./spelling { Style }
+import ./showing { Name, Place, Reveal, Sight, Suit }
+import ./spelling { Style, facing }
 
 fn printed_deck(text: Str) -> Text {
   trick = read_trick(text)
@@ -25,10 +26,10 @@ fn entries(printed: Str) -> List<Text> {
   entries
 }
 
-fn entry(name: Str, is_up: Bool) -> Text { "{name} face {if is_up { "up" } else { "down" }}" }
+fn entry(name: Str, is_up: Bool) -> Text { "{name} {facing(is_up)}" }
 
 // A trick that's written down as the hands perform it.
-type Rehearsal { mat: Mat, text: Text }
+type Rehearsal { mat: Mat, text: Text, shown: List<Sight> = [] }
 
 fn Rehearsal.new(start: [Card]) -> Rehearsal {
   Rehearsal { mat: Mat(start), text: "deck {start.size}\n" }
@@ -40,6 +41,13 @@ fn Rehearsal.attempt(edit self, gesture: Gesture, style: Style) {
   var tried = copy @mat
   tried.perform(gesture) catch _ { return @expect_refusal(line) }
   @mat = tried
+  @text.add("{line}\n")
+}
+
+// The same, for a line of the reveal.
+fn Rehearsal.attempt_reveal(edit self, shown: Reveal, style: Style) {
+  line = style.reveal_line(shown, @mat)
+  @shown = shown.added_to(@shown, @mat) catch _ { return @expect_refusal(line) }
   @text.add("{line}\n")
 }
 
@@ -151,6 +159,81 @@ test "each form of each move, at the edges of each kind of packet" {
     rehearsal.attempt(gesture, style)
     rehearsal.expect_start(start, start)
   }
+}
+
+// Each card that's shown has to be printed where it lay in `start`, which was all face down, and
+// every other position has to be free.
+fn Rehearsal.expect_shown(self, start: [Card]) {
+  var expected = start.map(_ => copy "free")
+  for shown in @shown {
+    card = @mat.piles[shown.pile][shown.index]
+    origin = start.find_where(each => each.name == card.name) else panic("a card appeared")
+    was_turned = card.is_up
+    expected[origin] = entry(shown.name.printed(), shown.is_up != was_turned)
+  }
+
+  if @shown.is_empty() {
+    expect printed_deck(@text) fails :no_reveal
+  } else {
+    expect entries(printed_deck(@text)) == expected
+  }
+}
+
+test "any reveal is refused by name, or printed where its cards began" (
+  size: DeckSize,
+  moves: List<(Gesture, Style)>,
+  reveals: List<(Reveal, Style)>,
+) {
+  start = numbered_cards(size)
+  var rehearsal = Rehearsal.with_piles(start)
+  for (gesture, style) in moves { rehearsal.attempt(gesture, style) }
+  for (shown, style) in reveals { rehearsal.attempt_reveal(shown, style) }
+  rehearsal.expect_shown(start)
+}
+
+fn every_reveal(pile: Pile, is_up: Bool) -> List<Reveal> {
+  var reveals: List<Reveal> = [:rest(pile, is_up)]
+  var places: List<Place> = [:unstated, :top, :bottom, :at(:all_but(1))]
+  for amount in edge_amounts { places.push(:at(amount)) }
+  for place in places {
+    reveals.push(:row(pile, [:playing(10, :h)], is_up, place))
+    reveals.push(:row(pile, [:quoted(1), :any_card], is_up, place))
+  }
+
+  reveals
+}
+
+test "each form of reveal, followed by each other in the same packet or another" {
+  start = numbered_cards(12)
+  var moved = Rehearsal.with_piles(start)
+  moved.attempt(:turn(:deck, :top(:exactly(3))), Style {})
+  style = each(styles)
+  for first in every_reveal(each(Pile.deck, :a), true) {
+    for second in Pile.all.flat_map(pile => every_reveal(pile, false)) {
+      var rehearsal = copy moved
+      rehearsal.attempt_reveal(first, style)
+      rehearsal.attempt_reveal(second, style)
+      rehearsal.expect_shown(start)
+    }
+  }
+}
+
+test "a whole pack is revealed, in a deck of a thousand cards" {
+  start = numbered_cards(1001)
+  var rehearsal = Rehearsal(start)
+  style = each(styles)
+  rehearsal.attempt(:shuffle(:deck, :bottom, :bottom), style)
+  rehearsal.attempt(:deal(:deck, :ninths(8), [:a, :b, :c], true), style)
+  rehearsal.attempt(:gather([:c, :deck], :a), style)
+  for rank in 1..=13 {
+    four = Suit.all.map(suit => Name.playing(rank, suit))
+    pile: Pile = if rank <= 8 { :a } else { :b }
+    rehearsal.attempt_reveal(:row(pile, four, true, :at(:ninths(1 + rank % 8))), style)
+  }
+
+  expect rehearsal.shown.size == 52
+  rehearsal.attempt_reveal(:rest(:b, false), style)
+  rehearsal.expect_shown(start)
 }
 
 const every_form = """

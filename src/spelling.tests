@@ -1,12 +1,13 @@
 // Writes what the hands do as lines of a trick, in each of the ways that README.md allows.
 import ./mat { Amount, Gesture, Mat, Pile, Side, Span }
+import ./showing { Name, Reveal }
 
 pub type Separator = space | comma | tab
 
 // The choices that shouldn't change what a line means.
 pub data Style {
   names_deck: Bool = false,
-  is_short: Bool = false,  // `out` and `in`
+  is_short: Bool = false,  // `out`, `in`, and T for 10
   is_leader_first: Bool = false,
   is_upper_case: Bool = false,
   separator: Separator = :space,
@@ -27,6 +28,36 @@ pub fn Style.move_line(self, gesture: Gesture, mat: Mat) -> Text {
     :lift(pile, count, onto) => "lift {@cards_taken(count, pile, mat)} onto {onto}"
     :gather(piles, onto) => "gather {names(piles)} {@naming("onto", onto)}"
   })
+}
+
+pub fn Style.reveal_line(self, shown: Reveal, mat: Mat) -> Text {
+  @line(match shown {
+    :rest(pile, is_up) => "reveal the rest {@naming("of", pile)} {facing(is_up)}"
+    :row(pile, cards, is_up, place) => {
+      position = match place {
+        :unstated => ""
+        :top => "at top"
+        :bottom => "at bottom"
+        :at(amount) => "at {amount.among(mat.size(pile))}"
+      }
+
+      row = cards.map(name => @card(name)).join(" ")
+      "reveal {row} {facing(is_up)} {position} {@naming("of", pile)}"
+    }
+  })
+}
+
+pub fn facing(is_up: Bool) -> Text {
+  if is_up { "face up" } else { "face down" }
+}
+
+fn Style.card(self, name: Name) -> Text {
+  match name {
+    :any_card => "any"
+    :playing(10, suit) if @is_short => "t{suit}"
+    :playing(_, _) => name.printed().lower_ascii()
+    :quoted(_) => name.printed()
+  }
 }
 
 fn Style.line(self, plain: Str) -> Text {

@@ -1,0 +1,62 @@
+// What the lines of a reveal ask of the cards on the mat. It's written from README.md, and shares
+// no code with the program.
+import ./mat { Amount, Digit, Impossible, Mat, Pile }
+
+pub type Rank = Int where 1 <= it <= 13
+pub type Suit = c | d | h | s
+pub type Name = any_card | playing(Rank, Suit) | quoted(Digit)
+pub type Names = List<Name> where it.size <= 4
+pub type Place = unstated | top | bottom | at(Amount)
+
+pub type Reveal = row(Pile, names: Names, is_up: Bool, place: Place) | rest(Pile, is_up: Bool)
+
+// Returns the name as the listing should print it.
+pub fn Name.printed(self) -> Text {
+  match self {
+    :any_card => "any card"
+    :playing(rank, suit) => {
+      ranks = "A 2 3 4 5 6 7 8 9 10 J Q K".words().list()
+      "{ranks[rank - 1]}{suit.name.upper_ascii()}"
+    }
+    :quoted(number) => "\"Joker-{number}\""
+  }
+}
+
+// A card that the audience is to see. Its index counts from 0 at the top of its pile.
+pub data Sight { pile: Pile, index: Int, name: Name, is_up: Bool }
+
+// Returns all that's shown once one more line is added.
+pub fn Reveal.added_to(self, earlier: [Sight], mat: Mat) -> List<Sight> {
+  var all = copy earlier
+  match self {
+    :row(pile, names, is_up, place) => {
+      size = mat.size(pile)
+      first = match place {
+        :unstated | :top => 0
+        :bottom => size - names.size
+        :at(position) => position.among(size) - 1
+      }
+
+      if names.is_empty() or first < 0 or first + names.size > size { fail Impossible {} }
+      for offset, name in names {
+        if has_position(all, pile, first + offset) { fail Impossible {} }
+        if name != :any_card and all.any(shown => shown.name == name) { fail Impossible {} }
+        all.push(Sight { pile, index: first + offset, name, is_up })
+      }
+    }
+    :rest(pile, is_up) => {
+      if mat.size(pile) == 0 { fail Impossible {} }
+      for index in 0..mat.size(pile) {
+        if not has_position(earlier, pile, index) {
+          all.push(Sight { pile, index, name: :any_card, is_up })
+        }
+      }
+    }
+  }
+
+  all
+}
+
+fn has_position(all: [Sight], pile: Pile, index: Int) -> Bool {
+  all.any(shown => shown.pile == pile and shown.index == index)
+}
