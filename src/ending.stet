@@ -1,5 +1,6 @@
 // The reveal: how the magician wants the cards to lie when the last move is done.
 import ./moves { Packet, Placement }
+import ./routine { Routine }
 
 // A card that has to lie a certain way. If `card` is none, any card will do.
 pub data Demand { card: Text?, placement: Placement }
@@ -22,6 +23,13 @@ pub type Ending {
 pub spec fn clash(a: Demand, b: Demand) -> Bool {
   (a.placement.packet == b.placement.packet and a.placement.depth == b.placement.depth)
     or (a.card is not none and a.card == b.card)
+}
+
+// Whether each revealed position lies inside its packet, once the routine's moves are done.
+pub spec fn fits(ending: Ending, routine: Routine) -> Bool {
+  every demand in ending.demands {
+    demand.placement.depth < routine.size_of(demand.placement.packet)
+  }
 }
 
 pub type Clash = position_taken | card_taken

@@ -3,14 +3,15 @@
 part packet_names, read_moves, read_reveal
 
 import ./cards { card_named }
-import ./ending { Demand, Ending }
+import ./ending { Demand, Ending, fits }
 import ./moves {
   Action, Deal, Facing, Group, Half, Move, Packet, Placement, Refusal, Shuffle, Transfer, deck,
 }
 import ./routine { Routine }
 import ./words { Mistake, Words }
 
-pub data Trick { routine: Routine, ending: Ending }
+pub type Trick { pub readonly routine: Routine, pub readonly ending: Ending }
+  claim fits(@ending, @routine)
 
 // Why a trick is refused.
 pub type Rejection = bad_line(number: Int, text: Text, reason: Text) | no_deck | no_reveal
@@ -29,6 +30,8 @@ type Reader { routine: Routine, ending: Ending, piles: Map<Text, Packet> = Map()
 pub fn read_trick(text: Str) -> Trick {
   var started: Reader? = none
   for index, line in text.trim_prefix("\u{feff}").lines() {
+    invariant if started is some(reader) { fits(reader.ending, reader.routine) }
+
     read_line(edit started, line) catch Mistake { message } {
       fail Rejection.bad_line(index + 1, line.trim(), message)
     }

@@ -1,5 +1,5 @@
 // Works out the starting order from the reveal.
-import ./ending { Demand, Ending }
+import ./ending { Demand, Ending, fits }
 import ./hands { Card }
 import ./moves { deck }
 import ./routine { Routine, performed }
@@ -14,6 +14,8 @@ pub spec fn meets(cards: [Card], demand: Demand) -> Bool {
 // Returns what the starting deck needs, from the top down, for the routine to end in the reveal.
 // A position that it leaves out is free.
 pub fn plan(routine: Routine, ending: Ending) -> List<Demand> {
+  proved require fits(ending, routine)
+
   // The moves end in the reveal for exactly those decks that are stacked as planned. So a free
   // position never matters, and every other position does.
   claim every start: List<Card> {

@@ -87,6 +87,7 @@ pub fn Routine.add(edit self, take move: Move) {
 // Returns how a card has to lie in the starting deck, for the moves to leave it lying as `end`.
 pub fn Routine.trace_back(self, end: Placement) -> Placement {
   require end.depth < @size_of(end.packet)
+  proved require end.depth < @size_of(end.packet)
 
   // Since the moves take the result to `end`, no other end is traced back to the same position.
   claim followed(@steps, spot_of(result)) == spot_of(end)
