@@ -1,5 +1,5 @@
 // The reveal: how the magician wants the cards to lie when the last move is done.
-import ./moves { Packet, Placement }
+import ./moves { Facing, Packet, Placement }
 import ./routine { Routine }
 
 // A card that has to lie a certain way. If `card` is none, any card will do.
@@ -10,11 +10,16 @@ pub type Ending {
   positions: Set<(Packet, Size)> = Set(),
   cards: Set<Text> = Set(),
 }
+  // The two sets hold just what the demands have, so that a clash is quick to find.
   claim every demand in @demands {
     @positions.has((demand.placement.packet, demand.placement.depth))
   }
+  claim every position in @positions { is_revealed(@demands, position.0, position.1) }
   claim every demand in @demands {
     if demand.card is some(card) { @cards.has(card) }
+  }
+  claim every card in @cards {
+    any demand in @demands { demand.card == card }
   }
   claim every i in 0..@demands.size {
     every j in 0..i { not clash(@demands[i], @demands[j]) }
@@ -23,6 +28,12 @@ pub type Ending {
 pub spec fn clash(a: Demand, b: Demand) -> Bool {
   (a.placement.packet == b.placement.packet and a.placement.depth == b.placement.depth)
     or (a.card is not none and a.card == b.card)
+}
+
+pub spec fn is_revealed(demands: [Demand], packet: Int, depth: Int) -> Bool {
+  any demand in demands {
+    demand.placement.packet == packet and demand.placement.depth == depth
+  }
 }
 
 // Whether each revealed position lies inside its packet, once the routine's moves are done.
@@ -36,12 +47,13 @@ pub type Clash = position_taken | card_taken
 
 pub fn Ending.new() -> Ending { Ending {} }
 
-pub fn Ending.has_position(self, packet: Packet, depth: Size) -> Bool {
+fn Ending.has_position(self, packet: Packet, depth: Size) -> Bool {
   @positions.has((packet, depth))
 }
 
 // Adds a demand, unless an earlier one has the same position or names the same card.
 pub fn Ending.add(edit self, take demand: Demand) {
+  claim fails == any earlier in old @demands { clash(earlier, old demand) }
   claim @demands == if succeeds { old @demands + [old demand] } else { old @demands }
 
   Placement { packet, depth, .. } = demand.placement
@@ -53,4 +65,26 @@ pub fn Ending.add(edit self, take demand: Demand) {
 
   @positions.add((packet, depth))
   @demands.push(demand)
+}
+
+// Demands a facing of each card in the packet that isn't revealed yet.
+pub fn Ending.add_rest(edit self, routine: Routine, packet: Packet, facing: Facing) {
+  // Nothing earlier changes, and the whole packet ends up revealed.
+  claim (old @demands).is_prefix_of(@demands)
+  claim every depth in 0..routine.size_of(packet) { is_revealed(@demands, packet, depth) }
+
+  // What's added asks for only the facing, of only that packet's cards. Since demands never clash,
+  // it leaves out those that were revealed already.
+  claim every demand in @demands[(old @demands).size..] {
+    demand.card is none
+      and demand.placement.facing == facing
+      and demand.placement.packet == packet
+      and demand.placement.depth < routine.size_of(packet)
+  }
+
+  for depth in 0..routine.size_of(packet) {
+    if @has_position(packet, depth) { continue }
+    @positions.add((packet, depth))
+    @demands.push(Demand { card: none, placement: Placement { packet, depth, facing } })
+  }
 }

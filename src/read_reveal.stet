@@ -21,9 +21,7 @@ fn Reader.read_rest(edit self, edit words: Words) {
   source = @read_source_after(edit words, "of")
   facing = read_facing(edit words)
   words.end()
-  for depth in 0..source.size {
-    if not @ending.has_position(source.packet, depth) { @demand(source, none, depth, facing) }
-  }
+  @ending.add_rest(@routine, source.packet, facing)
 }
 
 // Reads one or more cards. `any` stands for a card whose name doesn't matter, and is read as none.
