@@ -4,6 +4,7 @@ part packet_names, read_moves, read_reveal
 
 import ./cards { card_named }
 import ./ending { Demand, Ending, fits }
+import ./gathering { gather, hand }
 import ./moves {
   Action, Deal, Facing, Group, Half, Move, Packet, Placement, Refusal, Shuffle, Transfer, deck,
 }
@@ -26,6 +27,10 @@ pub fn Rejection.message(self) -> Text {
 
 // The trick so far.
 type Reader { routine: Routine, ending: Ending, piles: Map<Text, Packet> = Map() }
+  // The hand is empty between lines, so a gather neither leaves cards behind nor picks up strays.
+  claim @routine.size_of(hand) == 0
+  // Each name has a packet of its own, which isn't the deck or the hand.
+  claim every index, pile in @piles.entry_list() { pile.value == hand + 1 + index }
 
 pub fn read_trick(text: Str) -> Trick {
   var started: Reader? = none

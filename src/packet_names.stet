@@ -4,9 +4,6 @@ part of notation
 // A packet, with what a message calls it and how many cards it has now.
 data Named { packet: Packet, title: Text, size: Size }
 
-// Holds the piles while they're gathered. It has no name, and it's empty between lines.
-const hand: Packet = 1
-
 const name_bytes = ascii_set_where(c => c is 'a'..='z' | 'A'..='Z' | '0'..='9' | '_' | '-')
 
 // These can't name a pile. Some aren't in the notation, but would make a slip such as

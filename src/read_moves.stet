@@ -118,22 +118,13 @@ fn Reader.read_lift(edit self, edit words: Words) {
 }
 
 // gather PACKET... [onto PACKET]
-//
-// The piles are picked up last first, so that the first ends up on top. They pass through the hand
-// because the destination may be one of them.
 fn Reader.read_gather(edit self, edit words: Words) {
-  var piles: List<Named> = [@read_packet(edit words)]
-  while peek_name(words) is not none { piles.push(@read_packet(edit words)) }
+  first = @read_packet(edit words)
+  var piles: List<Packet> = [first.packet]
+  while peek_name(words) is not none { piles.push(@read_packet(edit words).packet) }
   onto = if words.accept("onto") { @read_destination(edit words) } else { deck }
   words.end()
-  if moves.has_repeat(piles.map(pile => pile.packet)) { fail explain(:repeated_pile, piles[0]) }
-
-  for pile in reverse piles {
-    @perform(pile, :lift(Transfer { onto: hand, count: pile.size }))
-  }
-
-  held = Named { packet: hand, title: "the hand", size: @routine.size_of(hand) }
-  @perform(held, :lift(Transfer { onto, count: held.size }))
+  gather(edit @routine, piles, onto) catch refusal { fail explain(refusal, first) }
 }
 
 // COUNT|all [from PACKET]
@@ -144,8 +135,18 @@ fn Reader.read_cards_taken(self, edit words: Words) -> (Named, Size) {
 }
 
 fn Reader.perform(edit self, source: Named, take action: Action) {
+  proved require source.packet != hand and not puts_cards_on(action, hand)
+
   @routine.add(Move { packet: source.packet, action }) catch refusal {
     fail explain(refusal, source)
+  }
+}
+
+spec fn puts_cards_on(action: Action, packet: Packet) -> Bool {
+  match action {
+    :cut(_) | :turn(_) | :shuffle(_) => false
+    :deal(deal) => deal.piles.has(packet)
+    :lift(lift) => lift.onto == packet
   }
 }
 

@@ -66,6 +66,10 @@ pub fn Routine.add(edit self, take move: Move) {
   }
 
   claim @deck_size == old @deck_size
+  claim every packet: Packet {
+    @size_of(packet)
+      == (old self).size_of(packet) + if succeeds { moves.size_change(old move, packet) } else { 0 }
+  }
 
   size = @size_of(move.packet)
   if move.refusal(size) is some(reason) { fail reason }
