@@ -1,16 +1,59 @@
 // Writes the starting order for the magician to read.
-import ./ending { Demand }
+import ./ending { Demand, is_revealed }
+import ./moves { Facing, Placement, deck }
+
+// What a position has to hold. If `name` is none, any card will do.
+pub type Content = free | card(name: Text?, facing: Facing)
 
 // Neighboring positions that all hold the same thing, and so share a line.
-data Run { above: Size, count: Size, content: Text }
+pub data Run { above: Size, count: Size, content: Content }
 
-// Lists every position of the deck, from the top. `stack` is in that order too.
+pub spec fn covers(run: Run, depth: Int) -> Bool { run.above <= depth < run.above + run.count }
+
+// Whether the runs go down the deck in order, and have each of its positions exactly once.
+pub spec fn lists_each_position(runs: [Run], deck_size: Int) -> Bool {
+  (every depth in 0..deck_size {
+    any run in runs { covers(run, depth) }
+  })
+    and (every run in runs { run.count > 0 and run.above + run.count <= deck_size })
+    and every i in 0..runs.size {
+      every j in 0..i { runs[j].above + runs[j].count <= runs[i].above }
+    }
+}
+
+// Whether each position of a run has what the stack demands there, or is free if there's nothing.
+pub spec fn agrees(run: Run, stack: [Demand]) -> Bool {
+  every depth in run.above..run.above + run.count {
+    match run.content {
+      :free => not is_revealed(stack, deck, depth)
+      :card(name, facing) => any demand in stack {
+        demand.placement.depth == depth
+          and demand.card == name
+          and demand.placement.facing == facing
+      }
+    }
+  }
+}
+
+// Whether the demands lie inside the deck, from the top down, with at most one for each position.
+pub spec fn is_in_order(stack: [Demand], deck_size: Int) -> Bool {
+  (every demand in stack {
+    demand.placement.packet == deck and demand.placement.depth < deck_size
+  })
+    and every i in 0..stack.size {
+      every j in 0..i { stack[j].placement.depth < stack[i].placement.depth }
+    }
+}
+
+// Lists every position of the deck, from the top.
 pub fn listing(deck_size: Size, stack: [Demand]) -> Text {
+  proved require is_in_order(stack, deck_size)
+
   runs = runs_of(deck_size, stack)
   width = runs.map(run => run.positions().size).max() else 0
   var text = "Starting order, from the top of the deck:\n"
   for run in runs {
-    text.add("  {run.positions().pad_start(width)}  {run.content}")
+    text.add("  {run.positions().pad_start(width)}  {run.content.words()}")
     if run.count > 1 { text.add(" ({run.count} cards)") }
     text.add("\n")
   }
@@ -19,16 +62,24 @@ pub fn listing(deck_size: Size, stack: [Demand]) -> Text {
 }
 
 fn runs_of(deck_size: Size, stack: [Demand]) -> List<Run> {
+  proved require is_in_order(stack, deck_size)
+
+  claim lists_each_position(result, deck_size)
+  claim every run in result { agrees(run, stack) }
+
   var runs = List<Run>(), listed: Size = 0
-  for demand in stack {
-    depth = demand.placement.depth
-    extend(edit runs, Run { above: listed, count: depth - listed, content: "free" })
-    content = "{demand.card else "any card"} face {demand.placement.facing.name}"
-    extend(edit runs, Run { above: depth, count: 1, content })
+  for at, demand in stack {
+    invariant listed == if at == 0 { 0 } else { stack[at - 1].placement.depth + 1 }
+    invariant lists_each_position(runs, listed)
+    invariant every run in runs { agrees(run, stack) }
+
+    Placement { depth, facing, .. } = demand.placement
+    extend(edit runs, Run { above: listed, count: depth - listed, content: :free })
+    extend(edit runs, Run { above: depth, count: 1, content: :card(demand.card, facing) })
     listed = depth + 1
   }
 
-  extend(edit runs, Run { above: listed, count: deck_size - listed, content: "free" })
+  extend(edit runs, Run { above: listed, count: deck_size - listed, content: :free })
   runs
 }
 
@@ -44,4 +95,11 @@ fn extend(edit runs: List<Run>, take run: Run) {
 
 fn Run.positions(self) -> Text {
   if @count == 1 { "{@above + 1}" } else { "{@above + 1}-{@above + @count}" }
+}
+
+fn Content.words(self) -> Text {
+  match self {
+    :free => "free"
+    :card(name, facing) => "{name else "any card"} face {facing.name}"
+  }
 }
