@@ -45,14 +45,41 @@ pub spec fn is_in_order(stack: [Demand], deck_size: Int) -> Bool {
     }
 }
 
+// The text that shows the runs, a line for each, with their positions padded to `width`.
+pub spec fn page(runs: [Run], width: Int) -> [u8] {
+  "Starting order, from the top of the deck:\n".bytes + runs.flat_map(run => line(run, width))
+}
+
+spec fn line(run: Run, width: Int) -> [u8] {
+  first = signed_decimal(run.above + 1)
+  last = signed_decimal(run.above + run.count)
+  positions = if run.count == 1 { first } else { first + "-" + last }
+  content = match run.content {
+    :free => "free".bytes
+    :card(name, :up) => (name else "any card").bytes + " face up"
+    :card(name, :down) => (name else "any card").bytes + " face down"
+  }
+
+  count = if run.count > 1 { " (" + signed_decimal(run.count) + " cards)" } else { [] }
+  "  " + positions.pad_start(width, ' ') + "  " + content + count + "\n"
+}
+
 // Lists every position of the deck, from the top.
 pub fn listing(deck_size: Size, stack: [Demand]) -> Text {
   proved require is_in_order(stack, deck_size)
 
+  claim any runs: List<Run> {
+    lists_each_position(runs, deck_size)
+      and (every run in runs { agrees(run, stack) })
+      and any width: Int { result == page(runs, width) }
+  }
+
   runs = runs_of(deck_size, stack)
   width = runs.map(run => run.positions().size).max() else 0
   var text = "Starting order, from the top of the deck:\n"
-  for run in runs {
+  for at, run in runs {
+    invariant text == page(runs[..at], width)
+
     text.add("  {run.positions().pad_start(width)}  {run.content.words()}")
     if run.count > 1 { text.add(" ({run.count} cards)") }
     text.add("\n")
