@@ -4,9 +4,8 @@
 import cli
 import io
 import system
-import ./listing { listing }
 import ./notation { read_trick }
-import ./planner { plan }
+import ./starting_order { answers, starting_order }
 
 // Prints the order to stack a deck in, so that a trick's moves end in its reveal.
 data Options {
@@ -20,6 +19,19 @@ fn report_error(exit_code: u8, message: Str) -> u8 {
 }
 
 fn main() -> u8 {
+  // A trick that's accepted gets a listing that's right for it, and nothing else, unless the output
+  // is lost.
+  claim every read_trick(_) returned trick {
+    if io.with_stdout failed _ {
+      result == 3
+    } else {
+      result == 0 and io.printed() is some(out) and answers(out, trick)
+    }
+  }
+
+  // A trick that's refused gets no deck.
+  claim if read_trick failed _ { result == 1 and io.printed() is some(out) and out.size == 0 }
+
   options = cli.read<Options>("cardstack") catch e { return cli.report(e) }
   bytes = io.reader_or_stdin(options.file.path()).read_all() catch e {
     return report_error(2, "{e}")
@@ -27,7 +39,7 @@ fn main() -> u8 {
 
   text = bytes.utf8() else return report_error(2, "the trick isn't UTF-8 text")
   trick = read_trick(text) catch rejection { return report_error(1, rejection.message()) }
-  output = listing(trick.routine.deck_size, plan(trick.routine, trick.ending))
+  output = starting_order(trick)
   io.with_stdout(add => add(output)) catch e {
     return report_error(3, "the output is incomplete: {e}")
   }

@@ -29,6 +29,8 @@ test "a refused trick prints no deck" with scenarios {
   with_tool(() => {
     expect run_command("-", input: "deck 5\ncut 6\nreveal AS face up")
       == failure(1, "line 2, `cut 6`: the deck has only 5 cards")
+    expect run_command("-", input: "# nothing")
+      == failure(1, "the trick is empty: begin with the deck's size, as in `deck 52`")
     expect run_command("-", input: "deck 5")
       == failure(1, "nothing is revealed: end with a line such as `reveal AS face up`")
   })

@@ -1,16 +1,12 @@
 // Checks whole tricks against the hands in mat.tests, which see only the trick's text and the
 // printed deck.
-import ./listing { listing }
 import ./mat { Amount, Card, Gesture, Mat, Pile, Side, Span }
 import ./notation { read_trick }
-import ./planner { plan }
 import ./showing { Name, Place, Reveal, Sight, Suit }
 import ./spelling { Style, facing }
+import ./starting_order { starting_order }
 
-fn printed_deck(text: Str) -> Text {
-  trick = read_trick(text)
-  listing(trick.routine.deck_size, plan(trick.routine, trick.ending))
-}
+fn printed_deck(text: Str) -> Text { starting_order(read_trick(text)) }
 
 // Expands the printed lines to one entry for each position, such as "free" or "AS face up".
 fn entries(printed: Str) -> List<Text> {

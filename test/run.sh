@@ -22,6 +22,12 @@ printf 'deck 5\ncut 2\nreveal AS face up\n' > trick
 expect_exit 0 "$PROGRAM" trick
 expect_text out '3  AS face up'
 
+# A full disk loses the listing.
+if [ -w /dev/full ]; then
+  expect_exit 3 sh -c '"$PROGRAM" trick > /dev/full'
+  expect_text err 'the output is incomplete'
+fi
+
 printf 'deck 5\ncut 6\nreveal AS face up\n' > trick
 expect_exit 1 "$PROGRAM" trick
 expect_text err 'line 2, `cut 6`'

@@ -1,0 +1,79 @@
+// Answers a trick with the text that the magician stacks his deck from. The claim here carries the
+// rules in NOTES.md from the plan to that text.
+part proofs/starting_order
+
+import ./ending { Demand, is_revealed }
+import ./hands { Card }
+import ./listing { Run, agrees, covers, is_in_order, listing, lists_each_position, page }
+import ./notation { Trick }
+import ./planner { meets, plan }
+import ./routine { performed }
+
+// Whether a deck has what each line of the listing asks for.
+spec fn is_stacked_as(start: [Card], runs: [Run]) -> Bool {
+  every run in runs {
+    if run.content is :card(name, facing) {
+      every depth, card in start {
+        if covers(run, depth) {
+          card.is_face_up == (facing == :up) and (name is none or name == card.name)
+        }
+      }
+    }
+  }
+}
+
+spec fn ends_in_reveal(start: [Card], trick: Trick) -> Bool {
+  every demand in trick.ending.demands {
+    meets(performed(start, trick.routine.steps, demand.placement.packet), demand)
+  }
+}
+
+// Whether each card that's named has only one line, and that line has only one position.
+spec fn names_each_card_once(runs: [Run]) -> Bool {
+  every i, run in runs {
+    if run.content is :card(some(name), _) {
+      run.count == 1 and every j in 0..i {
+        if runs[j].content is :card(other, _) { other != name }
+      }
+    }
+  }
+}
+
+// Whether the listing can be followed, and the trick works for just those decks that follow it.
+spec fn is_right(runs: [Run], trick: Trick) -> Bool {
+  lists_each_position(runs, trick.routine.deck_size)
+    and names_each_card_once(runs)
+    and every start: List<Card> {
+      if start.size == trick.routine.deck_size {
+        is_stacked_as(start, runs) == ends_in_reveal(start, trick)
+      }
+    }
+}
+
+// Whether the text is a listing that's right for the trick.
+pub spec fn answers(text: [u8], trick: Trick) -> Bool {
+  any runs: List<Run> {
+    is_right(runs, trick) and any width: Int { text == page(runs, width) }
+  }
+}
+
+pub fn starting_order(trick: Trick) -> Text {
+  claim answers(result, trick)
+
+  deck_size = trick.routine.deck_size
+  stack = plan(trick.routine, trick.ending)
+  prove every runs: List<Run> {
+    if lists_each_position(runs, deck_size) and (every run in runs { agrees(run, stack) }) {
+      is_right(runs, trick)
+    }
+  } by {
+    runs_repeat_no_card(runs, stack, deck_size)
+    prove every start: List<Card> {
+      if start.size == deck_size { is_stacked_as(start, runs) == ends_in_reveal(start, trick) }
+    } by {
+      runs_ask_what_the_stack_does(runs, stack, start)
+    }
+  }
+
+  listing(deck_size, stack)
+}
