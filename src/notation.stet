@@ -33,6 +33,9 @@ type Reader { routine: Routine, ending: Ending, piles: Map<Text, Packet> = Map()
   claim every index, pile in @piles.entry_list() { pile.value == hand + 1 + index }
 
 pub fn read_trick(text: Str) -> Trick {
+  // An impossible move is never passed over.
+  claim if succeeds { Routine.add never failed }
+
   var started: Reader? = none
   for index, line in text.trim_prefix("\u{feff}").lines() {
     invariant if started is some(reader) { fits(reader.ending, reader.routine) }
@@ -48,6 +51,10 @@ pub fn read_trick(text: Str) -> Trick {
 }
 
 fn read_line(edit started: Reader?, line: Str) {
+  proved require if started is some(reader) { fits(reader.ending, reader.routine) }
+  claim if started is some(reader) { fits(reader.ending, reader.routine) }
+  claim if succeeds { Routine.add never failed }
+
   var words = Words.new(line)
   if words.peek() is none { return }
   if edit started is some(reader) {
@@ -70,6 +77,9 @@ fn read_deck_size(edit words: Words) -> Size {
 }
 
 fn Reader.read_statement(edit self, edit words: Words) {
+  proved require fits(@ending, @routine)
+  claim fits(@ending, @routine)
+
   if words.accept("reveal") { return @read_reveal(edit words) }
   if not @ending.demands.is_empty() { fail words.expected("`reveal`, since the moves are over") }
   @read_move(edit words)

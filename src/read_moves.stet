@@ -2,6 +2,8 @@
 part of notation
 
 fn Reader.read_move(edit self, edit words: Words) {
+  claim if succeeds { Routine.add never failed }
+
   if words.accept("cut") { return @read_cut(edit words) }
   if words.accept("turn") { return @read_turn(edit words) }
   if words.accept("shuffle") { return @read_shuffle(edit words) }
