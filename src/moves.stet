@@ -110,6 +110,11 @@ pub fn Move.cards_taken(self) -> Size {
 
 // Returns where those cards go.
 pub fn Move.transfers(self) -> List<Transfer> {
+  proved require if @action is :deal(deal) { deal.piles.size > 0 }
+  claim result.sum(transfer => transfer.count) == @cards_taken() by {
+    if @action is :deal(deal) { shares_add_up(deal.count, result, result.size) }
+  }
+
   match @action {
     :cut(_) | :turn(_) | :shuffle(_) => []
     :lift(lift) => [lift]

@@ -16,6 +16,8 @@ pub type Routine {
   claim every packet: Packet {
     (@sizes.get(packet) else 0) == size_after(@deck_size, @steps, packet)
   }
+  // No move loses a card, or makes one.
+  claim @sizes.values().sum() == @deck_size
 
 // A packet's cards, from the top, once the hands have done the steps to the deck `start`.
 pub spec fn performed(start: [Card], steps: [Step], packet: Packet) -> [Card] {
@@ -76,6 +78,7 @@ pub fn Routine.add(edit self, take move: Move) {
   @sizes[move.packet] = size - move.cards_taken()
   transfers = move.transfers()
   for at, transfer in transfers {
+    invariant @sizes.values().sum() + transfers[at..].sum(left => left.count) == @deck_size
     invariant every packet: Packet {
       is_done = packet == move.packet or transfers[..at].any(done => done.onto == packet)
       (@sizes.get(packet) else 0)

@@ -187,3 +187,16 @@ pub spec fn destination(move: Move, size: Int, from: Spot) -> Spot {
     else => Spot { ..from, depth: depth - cards_given(move) }
   }
 }
+
+// The first `seats` piles of a deal get a card in each full round, and some get one more.
+proof fn shares_add_up(count: Int, transfers: [Transfer], seats: Int) {
+  require count >= 0, 0 <= seats <= transfers.size, transfers.size > 0
+  require every seat, transfer in transfers {
+    transfer.count == share_of(count, transfers.size, seat)
+  }
+
+  claim transfers[..seats].sum(transfer => transfer.count)
+    == seats * (count / transfers.size) + min(seats, count % transfers.size)
+
+  if seats > 0 { shares_add_up(count, transfers, seats - 1) }
+}
