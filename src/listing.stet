@@ -112,6 +112,8 @@ fn runs_of(deck_size: Size, stack: [Demand]) -> List<Run> {
 
 // Adds the next run, as part of the last one if they hold the same thing.
 fn extend(edit runs: List<Run>, take run: Run) {
+  proved require if runs.last() is some(last) { last.count + run.count <= 1 << 56 }
+
   if run.count == 0 { return }
   if edit runs.last() is some(last) and last.content == run.content {
     last.count += run.count

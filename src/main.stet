@@ -1,6 +1,8 @@
 // cardstack FILE
 //
 // Exits with 1 if the trick is refused, 2 if it can't be read, and 3 if output was lost.
+must only panic explicitly
+
 import cli
 import io
 import system

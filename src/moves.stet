@@ -126,6 +126,8 @@ pub fn Move.transfers(self) -> List<Transfer> {
 
 // Returns how many cards are dealt to a pile. Its seat is its index in `piles`.
 fn Deal.share(self, seat: Size) -> Size {
+  proved require seat < @piles.size
+
   full_rounds = @count / @piles.size
   if seat < @count % @piles.size { full_rounds + 1 } else { full_rounds }
 }
@@ -133,6 +135,9 @@ fn Deal.share(self, seat: Size) -> Size {
 // Returns how a card lay before the move, given how it lies after it. `size` is the number of
 // cards that the move's own packet had beforehand.
 pub fn Move.undo(self, size: Size, after: Placement) -> Placement {
+  proved require hands.is_possible(self, size)
+  proved require if after.packet == @packet { after.depth < size - cards_given(self) }
+
   match @action {
     :deal(deal) => deal.undo(@packet, after)
     :lift(lift) => undo_lift(lift, @packet, after)
@@ -144,11 +149,15 @@ pub fn Move.undo(self, size: Size, after: Placement) -> Placement {
 }
 
 fn depth_before_cut(count: Size, size: Size, depth: Size) -> Size {
+  proved require count <= size, depth < size
+
   kept = size - count
   if depth < kept { depth + count } else { depth - kept }
 }
 
 fn undo_turn(group: Group, after: Placement) -> Placement {
+  proved require group.above + group.count <= 1 << 56
+
   offset = after.depth - group.above
   if offset < 0 or offset >= group.count { return after }
   Placement {
@@ -166,6 +175,8 @@ fn Shuffle.depth_before(self, size: Size, depth: Size) -> Size {
 }
 
 fn Deal.undo(self, source: Packet, after: Placement) -> Placement {
+  proved require if after.packet == source { after.depth + @count < 1 << 56 }
+
   if after.packet == source { return Placement { ..after, depth: after.depth + @count } }
   seat = @piles.find(after.packet) else return after
   share = @share(seat)
@@ -177,6 +188,8 @@ fn Deal.undo(self, source: Packet, after: Placement) -> Placement {
 }
 
 fn undo_lift(lift: Transfer, source: Packet, after: Placement) -> Placement {
+  proved require if after.packet == source { after.depth + lift.count < 1 << 56 }
+
   if after.packet == source {
     return Placement { ..after, depth: after.depth + lift.count }
   }

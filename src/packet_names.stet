@@ -16,7 +16,9 @@ const reserved_words: List<Text> = [
 // Returns the next word if it could name a packet.
 fn peek_name(words: Words) -> Str? {
   word = try words.peek()
-  is_name = word[0].is_letter() and word.bytes.all(byte => name_bytes.has(byte))
+  is_name = word.get(0) is some(first)
+    and first.is_letter()
+    and word.bytes.all(byte => name_bytes.has(byte))
   if is_name and not reserved_words.has(word.lower_ascii()) { word } else { none }
 }
 

@@ -24,7 +24,7 @@ pub fn Words.new(line: Str) -> Words {
       _ = scanner.eat_until_one_of(word_ends)
     }
 
-    words.push(line[start..scanner.offset()])
+    words.push(scanner.text_since(start))
   }
 }
 
