@@ -21,6 +21,13 @@ fn report_error(exit_code: u8, message: Str) -> u8 {
 }
 
 fn main() -> u8 {
+  // The trick is all of the input. If there's none to read, the exit code says so.
+  claim before read_trick(text) {
+    any io.Reader.read_all returned bytes { text.bytes == bytes }
+  }
+
+  claim if read_trick never called { result == 2 or cli.report called }
+
   // A trick that's accepted gets a listing that's right for it, and nothing else, unless the output
   // is lost.
   claim every read_trick(_) returned trick {

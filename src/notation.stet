@@ -33,6 +33,8 @@ type Reader { routine: Routine, ending: Ending, piles: Map<Text, Packet> = Map()
   claim every index, pile in @piles.entry_list() { pile.value == hand + 1 + index }
 
 pub fn read_trick(text: Str) -> Trick {
+  claim terminates
+
   // An impossible move is never passed over.
   claim if succeeds { Routine.add never failed }
 

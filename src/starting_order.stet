@@ -58,6 +58,7 @@ pub spec fn answers(text: [u8], trick: Trick) -> Bool {
 }
 
 pub fn starting_order(trick: Trick) -> Text {
+  claim terminates
   claim answers(result, trick)
 
   deck_size = trick.routine.deck_size
