@@ -97,7 +97,11 @@ fn runs_of(deck_size: Size, stack: [Demand]) -> List<Run> {
   var runs = List<Run>(), listed: Size = 0
   for at, demand in stack {
     invariant listed == if at == 0 { 0 } else { stack[at - 1].placement.depth + 1 }
+
+    // So far, the runs are a true listing of the top `listed` cards.
     invariant lists_each_position(runs, listed)
+
+    // They agree with the whole stack, since its other demands lie deeper.
     invariant every run in runs { agrees(run, stack) }
 
     Placement { depth, facing, .. } = demand.placement

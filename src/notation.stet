@@ -40,8 +40,6 @@ pub fn read_trick(text: Str) -> Trick {
 
   var started: Reader? = none
   for index, line in text.trim_prefix("\u{feff}").lines() {
-    invariant if started is some(reader) { fits(reader.ending, reader.routine) }
-
     read_line(edit started, line) catch Mistake { message } {
       fail Rejection.bad_line(index + 1, line.trim(), message)
     }

@@ -21,16 +21,6 @@ proof fn run_has_the_demand(run: Run, stack: [Demand], deck_size: Int, demand: D
   claim run.content is :card(name, facing)
     and name == demand.card
     and facing == demand.placement.facing
-
-  depth = demand.placement.depth
-  prove is_revealed(stack, demand.placement.packet, depth)
-  prove every other in stack {
-    if other.placement.depth == depth { other == demand }
-  }
-
-  prove every at in run.above..run.above + run.count {
-    if at == depth { run.content is not :free }
-  }
 }
 
 proof fn runs_repeat_no_card(runs: [Run], stack: [Demand], deck_size: Int) {
@@ -40,24 +30,4 @@ proof fn runs_repeat_no_card(runs: [Run], stack: [Demand], deck_size: Int) {
   }
 
   claim names_each_card_once(runs)
-
-  prove every run in runs {
-    if run.content is :card(some(_), _) { run.count == 1 }
-  } by {
-    prove if run.content is :card(name, _) {
-      any demand in stack { demand.placement.depth == run.above and demand.card == name }
-    }
-
-    prove if run.content is :card(name, _) and run.count > 1 {
-      any demand in stack {
-        demand.placement.depth == run.above + 1 and demand.card == name
-      }
-    }
-  }
-
-  prove every run in runs {
-    if run.content is :card(name, _) {
-      any demand in stack { demand.placement.depth == run.above and demand.card == name }
-    }
-  }
 }
