@@ -160,3 +160,28 @@ test "the rest of a packet can be made to face one way" {
   expect outcome("deck 4; reveal the rest face down; reveal AS face up")
     == "position 1 of the deck is already revealed"
 }
+
+test "a name in quotes is compared exactly as it's written" {
+  expect outcome(`deck 3; reveal "AS" "as" AS face up`) == `1 "AS" up, 2 "as" up, 3 AS up`
+  expect outcome(`deck 3; reveal "joker" "joker" face up`) == `"joker" is already revealed`
+  expect outcome(`deck 3; reveal " " face up`)
+    == "expected a card such as AS, 10H or \"joker\", but found `\" \"`"
+}
+
+test "a pile's name is a letter and then letters, digits, - or _, and isn't a small word" {
+  name = each("x", "Left-hand_2", "cut", "any")
+  expect outcome("deck 3; deal 2 into {name}; reveal AS face up of {name}") == "2 AS up"
+  slip = each("2a", "-a", "a.b", "é", "top", "AND", "pile")
+  expect outcome("deck 3; deal 2 into {slip}") == "expected the name of a pile, but found `{slip}`"
+}
+
+test "a number can be 2^56, and no more" {
+  most = 1 << 56
+  expect outcome("deck {most}; lift all onto A; gather A; turn over 1 to {most}; reveal AS face up")
+    == "{most} AS down"
+  expect outcome("deck {most + 1}") == "{most + 1} is too large a number"
+}
+
+test "only the first mistake is reported" {
+  expect outcome("deck 3; cut 4; shuffle out; juggle") == "the deck has only 3 cards"
+}
