@@ -73,18 +73,38 @@ other in quotes, such as `"red joker"` or `"second AS"`, and write `any` if only
 No card or position can be revealed twice.
 
 ## What's proved and what's tested
-src/hands.stet says what each move does to real cards. Against that, these are proved of the plan,
-for every deck and every list of moves:
+src/hands.stet says what each move does to real cards. The proofs are stated in its terms, and hold
+for every deck and every list of moves. They start from the trick as it was read, and end at the
+text that's written to standard output.
+
+**Proved of the printed listing** (src/main.stet, src/starting_order.stet, src/listing.stet):
 - A deck ends in the reveal, with every card facing the right way, if and only if it's stacked as
-  planned. So a free position never matters, and every other position does.
-- The plan stays inside the deck, and has no position or named card twice.
-- The planner refuses a move exactly when it can't be done to the cards that are there.
+  the listing says. So a free position never matters, and every other position does.
+- The listing has each position of the deck exactly once, in order, and no named card twice.
+- A trick that's accepted gets that listing and nothing else, or exits with 3 if the write fails.
+  A trick that's refused prints no deck, and exits with 1.
 
-Reading the file and printing the plan are only tested. That includes how `gather` is done as a
-series of lifts, which cards `the rest` are, the line that a refusal names, and the notation's own
-refusals, such as of an empty pile. One test performs generated tricks a card at a time, and compares
-what's printed with the deck that it began with.
+**Proved of the moves** (src/routine.stet, src/gathering.stet, src/notation.stet):
+- The planner refuses a move exactly when it can't be done to the cards that are there, and the
+  whole trick is then refused.
+- No move loses a card or makes one.
+- A gather empties its piles, puts their cards on the destination with the first pile on top, and
+  moves nothing else. It goes through a packet with no name, the hand, which is empty between lines.
 
-That the program doesn't crash is only tested too. It's been run on a million moves and on a deck of
-2^56 cards. Each revealed card takes about 160 bytes, so `the rest` of a vast deck can run out of
-memory.
+**Proved of the reveal** (src/ending.stet, src/notation.stet):
+- Every revealed position lies inside its packet.
+- A card is refused as already revealed exactly when its position or its name came earlier.
+- `the rest` is every card of its packet that wasn't revealed earlier, and asks only for a facing.
+
+**Only tested:** that a line's words are read as the right move, packet, cards and positions; the
+notation's own refusals, such as of an empty pile; the line that a refusal names, and its wording;
+and that the listing's columns line up. src/rehearsal.tests checks the reading and the refusals
+against a separate pair of hands that move one card at a time. It tries each form of move and reveal
+in several spellings, and generated tricks on decks of up to 120 cards.
+
+**Crashes.** Reading and planning are proved to end, and the program's own indexes and arithmetic
+are proved not to fail. Three things are checked at run time instead: that a count of a line's words
+doesn't overflow, that a deal is read with a pile, and that only a named card can be named twice.
+The libraries' own checks, time and memory aren't covered. The program is tested on a million moves
+and on a deck of 2^56 cards. Each revealed card takes about 160 bytes, so `the rest` of a vast deck
+can run out of memory.
