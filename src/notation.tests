@@ -185,3 +185,9 @@ test "a number can be 2^56, and no more" {
 test "only the first mistake is reported" {
   expect outcome("deck 3; cut 4; shuffle out; juggle") == "the deck has only 3 cards"
 }
+
+test "a move after a comment isn't lost if an unusual line break comes between them" {
+  line_break = each("\r", "\u{2028}")
+  expect outcome("deck 6; cut 1  # first{line_break}cut 2; reveal AS face up")
+    == "there's an unusual line break inside this line: end each line with LF or CR LF"
+}
