@@ -1,0 +1,39 @@
+// A comment is the only text that the program passes over, so it's the only place where a line that
+// the magician can see could be lost.
+import unicode
+import ./notation { read_trick }
+import ./starting_order { starting_order }
+
+const lines: List<Text> = ["", "deck 6", "cut 1", "", "reveal AS face up", ""]
+
+// Whether an editor may start a new line at this character, judging by Unicode's own tables.
+fn may_start_a_line(char: Char) -> Bool {
+  char.is_space() and char != '\t' and unicode.category(char) != :space_separator
+}
+
+// The comment either changes nothing, or could be shown as several lines and is refused by name.
+fn expect_nothing_hidden(index: Int, comment: Str, line_end: Str) {
+  var commented = copy lines
+  commented[index].add(" # {comment} cut 2")
+  text = commented.join(line_end)
+  if comment.chars.any(may_start_a_line) {
+    expect read_trick(text) fails :bad_line(number, _, _) and number == index + 1
+  } else {
+    expect starting_order(read_trick(text)) == starting_order(read_trick(lines.join("\n")))
+  }
+}
+
+test "no character lets a comment hide a line" {
+  for code in 0..=0x10ffff {
+    if Char.of(u32(code)) is some(char) and char != '\n' {
+      expect_nothing_hidden(2, "{char}", "\n")
+    }
+  }
+}
+
+type Space = Int where it is 0x09 | 0x0b..=0x0d | 0x20 | 0x85 | 0xa0 | 0x2028 | 0x2029
+
+test "no comment hides a line, wherever it is" (before: Text, space: Space, after: Text) {
+  comment = "{before}{Char.of(u32(space)) else panic("a space is a character")}{after}"
+  expect_nothing_hidden(each(0..lines.size), comment.replace("\n", ""), each("\n", "\r\n"))
+}
