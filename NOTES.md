@@ -20,6 +20,8 @@
 
 ## Other rules
 - Only the first mistake in a file is reported.
+- A line ends with LF or CR LF. One with any other line break inside it, such as a lone CR, is
+  refused, even if that's in a comment.
 - A move or a reveal that works on an empty packet is refused, since it's nearly always a slip. An
   empty pile may still be gathered.
 - A count may be 0, and a cut may be of the whole packet. Neither changes anything.

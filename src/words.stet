@@ -12,6 +12,12 @@ pub type Words { words: List<Str>, position: Size = 0 }
 // Spaces and commas separate words, and # starts a comment. A name in quotes is one word, which
 // keeps its quotes.
 pub fn Words.new(line: Str) -> Words {
+  if line.trim().chars.any(is_unusual_line_break) {
+    fail Mistake {
+      message: "there's an unusual line break inside this line: end each line with LF or CR LF",
+    }
+  }
+
   var scanner = scan.new(line), words = List<Str>()
   loop {
     scanner.skip_while(separators)
@@ -26,6 +32,12 @@ pub fn Words.new(line: Str) -> Words {
 
     words.push(scanner.text_since(start))
   }
+}
+
+// Only some editors start a new line at these, so what follows one could be a move or more of a
+// comment.
+fn is_unusual_line_break(char: Char) -> Bool {
+  char is '\r' | '\u{b}' | '\u{c}' | '\u{85}' | '\u{2028}' | '\u{2029}'
 }
 
 pub fn Words.peek(self) -> Str? { @words.get(@position) }
