@@ -191,3 +191,11 @@ test "a move after a comment isn't lost if an unusual line break comes between t
   expect outcome("deck 6; cut 1  # first{line_break}cut 2; reveal AS face up")
     == "there's an unusual line break inside this line: end each line with LF or CR LF"
 }
+
+test "the rest of a vast deck is refused before it fills memory" {
+  for size in [5_000_001, 1 << 56] {
+    expect read_trick("deck {size}\nreveal the rest face up") fails rejection
+      and rejection.message()
+        == "line 2, `reveal the rest face up`: a trick can reveal at most 5,000,000 cards"
+  }
+}
