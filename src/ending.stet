@@ -5,11 +5,16 @@ import ./routine { Routine }
 // A card that has to lie a certain way. If `card` is none, any card will do.
 pub data Demand { card: Text?, placement: Placement }
 
+// Each revealed card is kept in memory, and one short line can reveal all of a vast deck. This many
+// take about a gigabyte.
+pub const max_revealed = 5_000_000
+
 pub type Ending {
   pub readonly demands: List<Demand> = [],
   positions: Set<(Packet, Size)> = Set(),
   cards: Set<Text> = Set(),
 }
+  claim @demands.size <= max_revealed
   // The two sets hold just what the demands have, so that a clash is quick to find.
   claim every demand in @demands {
     @positions.has((demand.placement.packet, demand.placement.depth))
