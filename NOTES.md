@@ -7,6 +7,8 @@
   duplicate can be given a name of its own.
 - **May cards be revealed partway through?** The spec speaks of the final reveal, so here they may
   not.
+- **How many cards may a trick reveal?** The spec sets no limit. Here it's 5,000,000, counting
+  `the rest`, because each takes memory. Without one, a vast deck would crash the program.
 
 ## Rules that must always hold
 1. If I stack the deck as printed and do my moves, I get my reveal, with every card facing the

@@ -70,7 +70,7 @@ on a new name, which is a letter followed by any letters, digits, `-` or `_`. Sm
 
 A card is a rank (`A`, `2` to `10` or `T`, `J`, `Q`, `K`) and a suit (`C`, `D`, `H`, `S`). Name any
 other in quotes, such as `"red joker"` or `"second AS"`, and write `any` if only its facing matters.
-No card or position can be revealed twice.
+No card or position can be revealed twice, and a trick can reveal at most 5,000,000 cards.
 
 ## What's proved and what's tested
 src/hands.stet says what each move does to real cards. The proofs are stated in its terms, and hold
@@ -95,6 +95,7 @@ text that's written to standard output.
 - Every revealed position lies inside its packet.
 - A card is refused as already revealed exactly when its position or its name came earlier.
 - `the rest` is every card of its packet that wasn't revealed earlier, and asks only for a facing.
+- A reveal never holds more than 5,000,000 cards, and is refused as too large only if it has more.
 
 **Only tested:** that a line's words are read as the right move, packet, cards and positions; the
 notation's own refusals, such as of an empty pile; the line that a refusal names, and its wording;
@@ -105,6 +106,6 @@ in several spellings, and generated tricks on decks of up to 120 cards.
 **Crashes.** Reading and planning are proved to end, and the program's own indexes and arithmetic
 are proved not to fail. Three things are checked at run time instead: that a count of a line's words
 doesn't overflow, that a deal is read with a pile, and that only a named card can be named twice.
-The libraries' own checks, time and memory aren't covered. The program is tested on a million moves
-and on a deck of 2^56 cards. Each revealed card takes about 160 bytes, so `the rest` of a vast deck
-can run out of memory.
+The libraries' own checks, time and memory aren't covered. The program is tested on a million moves,
+on a deck of 2^56 cards and on the largest reveal, which can take up to 1.7 GB. Its time grows with
+the number of moves times the number of revealed cards.

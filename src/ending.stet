@@ -6,7 +6,7 @@ import ./routine { Routine }
 pub data Demand { card: Text?, placement: Placement }
 
 // Each revealed card is kept in memory, and one short line can reveal all of a vast deck. This many
-// take about a gigabyte.
+// take 0.7 GB, or 1.7 GB with the longest listing.
 pub const max_revealed = 5_000_000
 
 pub type Ending {
@@ -49,6 +49,7 @@ pub spec fn fits(ending: Ending, routine: Routine) -> Bool {
 }
 
 pub type Clash = position_taken | card_taken
+pub data TooManyCards {}
 
 pub fn Ending.new() -> Ending { Ending {} }
 
@@ -56,18 +57,19 @@ fn Ending.has_position(self, packet: Packet, depth: Size) -> Bool {
   @positions.has((packet, depth))
 }
 
-// Adds a demand, unless an earlier one has the same position or names the same card.
+// Adds a demand, unless an earlier one has the same position or names the same card, or there's no
+// room for it.
 pub fn Ending.add(edit self, take demand: Demand) {
-  claim fails == any earlier in old @demands { clash(earlier, old demand) }
+  claim (fails Clash(_)) == any earlier in old @demands { clash(earlier, old demand) }
+  claim if fails { (fails Clash(_)) or @demands.size == max_revealed }
   claim @demands == if succeeds { old @demands + [old demand] } else { old @demands }
 
   Placement { packet, depth, .. } = demand.placement
   if @has_position(packet, depth) { fail Clash.position_taken }
-  if demand.card is some(card) {
-    if @cards.has(card) { fail Clash.card_taken }
-    @cards.add(card)
-  }
+  if demand.card is some(card) and @cards.has(card) { fail Clash.card_taken }
+  if @demands.size == max_revealed { fail TooManyCards {} }
 
+  if demand.card is some(card) { @cards.add(card) }
   @positions.add((packet, depth))
   @demands.push(demand)
 }
@@ -76,7 +78,15 @@ pub fn Ending.add(edit self, take demand: Demand) {
 pub fn Ending.add_rest(edit self, routine: Routine, packet: Packet, facing: Facing) {
   // Nothing earlier changes, and the whole packet ends up revealed.
   claim (old @demands).is_prefix_of(@demands)
-  claim every depth in 0..routine.size_of(packet) { is_revealed(@demands, packet, depth) }
+  claim if succeeds {
+    every depth in 0..routine.size_of(packet) { is_revealed(@demands, packet, depth) }
+  }
+
+  // It fails only if the packet alone is too large, or there's no room for one of its cards.
+  claim if fails and routine.size_of(packet) <= max_revealed {
+    @demands.size == max_revealed
+      and any depth in 0..routine.size_of(packet) { not is_revealed(@demands, packet, depth) }
+  }
 
   // What's added asks for only the facing, of only that packet's cards. Since demands never clash,
   // it leaves out those that were revealed already.
@@ -87,8 +97,10 @@ pub fn Ending.add_rest(edit self, routine: Routine, packet: Packet, facing: Faci
       and demand.placement.depth < routine.size_of(packet)
   }
 
+  if routine.size_of(packet) > max_revealed { fail TooManyCards {} }
   for depth in 0..routine.size_of(packet) {
     if @has_position(packet, depth) { continue }
+    if @demands.size == max_revealed { fail TooManyCards {} }
     @positions.add((packet, depth))
     @demands.push(Demand { card: none, placement: Placement { packet, depth, facing } })
   }

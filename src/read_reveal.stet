@@ -21,7 +21,7 @@ fn Reader.read_rest(edit self, edit words: Words) {
   source = @read_source_after(edit words, "of")
   facing = read_facing(edit words)
   words.end()
-  @ending.add_rest(@routine, source.packet, facing)
+  @ending.add_rest(@routine, source.packet, facing) catch _ { fail too_many_cards() }
 }
 
 // Reads one or more cards. `any` stands for a card whose name doesn't matter, and is read as none.
@@ -58,12 +58,17 @@ fn read_first_depth(edit words: Words) -> Size? {
 
 fn Reader.demand(edit self, source: Named, card: Text?, depth: Size, facing: Facing) {
   placement = Placement { packet: source.packet, depth, facing }
-  @ending.add(Demand { card, placement }) catch clash {
-    message = match clash {
-      :position_taken => "position {depth + 1} of {source.title} is already revealed"
-      :card_taken => "{card else panic("only a named card can clash")} is already revealed"
+  @ending.add(Demand { card, placement }) catch refusal {
+    message = match refusal {
+      Clash(:position_taken) => "position {depth + 1} of {source.title} is already revealed"
+      Clash(:card_taken) => "{card else panic("only a named card can clash")} is already revealed"
+      TooManyCards(_) => fail too_many_cards()
     }
 
     fail Mistake { message }
   }
+}
+
+fn too_many_cards() -> Mistake {
+  Mistake { message: "a trick can reveal at most {max_revealed.with_noun("card")}" }
 }

@@ -30,3 +30,22 @@ reveal AS face up
 reveal the rest face up
 END
 expect_listing '  1-999999  any card face down (999999 cards)' '   1000000  AS face down'
+
+expect_too_many() {
+  code=0
+  "$PROGRAM" trick > out 2> err || code=$?
+  echo "cardstack: $1: a trick can reveal at most 5,000,000 cards" | diff - err
+  [ "$code" = 1 ]
+  [ ! -s out ]
+}
+
+# Five million cards can be revealed. One more is refused, though no packet has that many.
+halves() { printf 'deck %s\nlift 2500000 onto A\nreveal the rest of A face up\n' "$1"; }
+{ halves 5000000; echo 'reveal AS face up at bottom'; echo 'reveal the rest face up'; } > trick
+expect_listing '  1-4999999  any card face up (4999999 cards)' '    5000000  AS face up'
+
+{ halves 5000001; echo 'reveal the rest face up'; } > trick
+expect_too_many 'line 4, `reveal the rest face up`'
+
+printf 'deck 5000001\nlift 1 onto A\nreveal the rest face up\nreveal AS face up of A\n' > trick
+expect_too_many 'line 4, `reveal AS face up of A`'
