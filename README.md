@@ -93,7 +93,8 @@ text that's written to standard output.
 
 **Proved of the reveal** (src/ending.stet, src/notation.stet):
 - Every revealed position lies inside its packet.
-- A card is refused as already revealed exactly when its position or its name came earlier.
+- A card is refused as already revealed exactly when its position or its name came earlier, and the
+  whole trick is then refused.
 - `the rest` is every card of its packet that wasn't revealed earlier, and asks only for a facing.
 - A reveal never holds more than 5,000,000 cards, and is refused as too large only if it has more.
 

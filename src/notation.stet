@@ -32,11 +32,19 @@ type Reader { routine: Routine, ending: Ending, piles: Map<Text, Packet> = Map()
   // Each name has a packet of its own, which isn't the deck or the hand.
   claim every index, pile in @piles.entry_list() { pile.value == hand + 1 + index }
 
+// Whether each move and each revealed card that was handed on so far was accepted.
+spec fn nothing_was_refused() -> Bool {
+  Routine.add never failed
+    and gather never failed
+    and Ending.add never failed
+    and Ending.add_rest never failed
+}
+
 pub fn read_trick(text: Str) -> Trick {
   claim terminates
 
-  // An impossible move is never passed over.
-  claim if succeeds { Routine.add never failed }
+  // A move or a reveal that can't be done is never passed over.
+  claim if succeeds { nothing_was_refused() }
 
   var started: Reader? = none
   for index, line in text.trim_prefix("\u{feff}").lines() {
@@ -53,7 +61,7 @@ pub fn read_trick(text: Str) -> Trick {
 fn read_line(edit started: Reader?, line: Str) {
   proved require if started is some(reader) { fits(reader.ending, reader.routine) }
   claim if started is some(reader) { fits(reader.ending, reader.routine) }
-  claim if succeeds { Routine.add never failed }
+  claim if succeeds { nothing_was_refused() }
 
   var words = Words.new(line)
   if words.peek() is none { return }

@@ -2,7 +2,7 @@
 part of notation
 
 fn Reader.read_move(edit self, edit words: Words) {
-  claim if succeeds { Routine.add never failed }
+  claim if succeeds { nothing_was_refused() }
 
   if words.accept("cut") { return @read_cut(edit words) }
   if words.accept("turn") { return @read_turn(edit words) }
