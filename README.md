@@ -83,6 +83,7 @@ text that's written to standard output.
 - The listing has each position of the deck exactly once, in order, and no named card twice.
 - A trick that's accepted gets that listing and nothing else, or exits with 3 if the write fails.
   A trick that's refused prints no deck, and exits with 1.
+- The input goes unread only if the command line is wrong, or it can't be read or isn't UTF-8.
 
 **Proved of the moves** (src/routine.stet, src/gathering.stet, src/notation.stet):
 - The planner refuses a move exactly when it can't be done to the cards that are there, and the

@@ -21,12 +21,19 @@ fn report_error(exit_code: u8, message: Str) -> u8 {
 }
 
 fn main() -> u8 {
-  // The trick is all of the input. If there's none to read, the exit code says so.
+  // The trick is all of the input.
   claim before read_trick(text) {
     any io.Reader.read_all returned bytes { text.bytes == bytes }
   }
 
-  claim if read_trick never called { result == 2 or cli.report called }
+  // It goes unread only if the command line is wrong, or the input can't be read or isn't text.
+  claim if read_trick never called {
+    cli.read<Options> failed _
+      or result == 2
+        and (io.reader_or_stdin failed _
+          or io.Reader.read_all failed _
+          or any io.Reader.read_all returned bytes { bytes.utf8() is none })
+  }
 
   // A trick that's accepted gets a listing that's right for it, and nothing else, unless the output
   // is lost.
