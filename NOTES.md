@@ -9,6 +9,14 @@
   not.
 - **How many cards may a trick reveal?** The spec sets no limit. Here it's 5,000,000, counting
   `the rest`, because each takes memory. Without one, a vast deck would crash the program.
+- **Should a pile have to be declared?** Here any new name makes one, so a slip can give a deck for
+  a different trick: `deal 4 into A B face-up` deals three piles, and `gather A B onto dekc` leaves
+  the deck as it was. Declaring piles first would catch those, at the cost of a line in each trick.
+- **Should `the rest` be refused when no card is left for it?** Here it's accepted and asks for
+  nothing, so `reveal the rest face down` is ignored after `reveal the rest face up`.
+- **Are names in quotes that look alike the same card?** Here they're compared exactly as written,
+  so `"AS"`, `"as"` and `AS` are three cards, and a listing may ask for all three. They could be
+  compared without regard to capitals, and refused as one card revealed twice.
 
 ## Rules that must always hold
 1. If I stack the deck as printed and do my moves, I get my reveal, with every card facing the
@@ -30,6 +38,5 @@
 - A packet of one card can be shuffled, and its larger half is that card.
 - A pile can't be named twice in one deal or one gather.
 - A trick has to reveal something. The piles needn't be gathered first.
-- A name in quotes is compared exactly as it's written, so `"AS"`, `"as"` and `AS` are three cards.
-  It can't be blank, or hold control characters.
+- A name in quotes can't be blank, or hold control characters.
 - A number can be at most 2^56.

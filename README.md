@@ -39,11 +39,11 @@ A free position can hold any other card, either way up. A move that can't be don
     cardstack: line 2, `shuffle top larger, bottom leads`: the deck has 51 cards, so the larger half has to lead, or two of its cards would end up together
 
 It exits with 1 if the trick is refused, 2 if the command line is wrong or the file can't be read,
-and 3 if output was lost.
+and 3 if output was lost. A closed pipe, as with `| head`, ends it quietly with 141.
 
 ## The notation
-A trick is `deck N`, then a line for each move, and then the reveal. Capitals don't matter, commas
-count as spaces, and `#` starts a comment.
+A trick is `deck N`, then a line for each move, and then the reveal. Capitals don't matter outside
+quotes, commas count as spaces, and `#` starts a comment.
 
 Picture each packet lying on the table. Its top card is the uppermost, whichever way it faces, and
 is at position 1. A line works on the deck unless it names a pile. A pile is made by putting cards
@@ -82,7 +82,8 @@ text that's written to standard output.
   the listing says. So a free position never matters, and every other position does.
 - The listing has each position of the deck exactly once, in order, and no named card twice.
 - A trick that's accepted gets that listing and nothing else, or exits with 3 if the write fails.
-  A trick that's refused prints no deck, and exits with 1.
+  That leaves out a closed pipe, which ends the program at once. A trick that's refused prints no
+  deck, and exits with 1.
 - The input goes unread only if the command line is wrong, or it can't be read or isn't UTF-8.
 
 **Proved of the moves** (src/routine.stet, src/gathering.stet, src/notation.stet):
@@ -99,11 +100,12 @@ text that's written to standard output.
 - `the rest` is every card of its packet that wasn't revealed earlier, and asks only for a facing.
 - A reveal never holds more than 5,000,000 cards, and is refused as too large only if it has more.
 
-**Only tested:** that a line's words are read as the right move, packet, cards and positions; the
-notation's own refusals, such as of an empty pile; the line that a refusal names, and its wording;
-and that the listing's columns line up. src/rehearsal.tests checks the reading and the refusals
-against a separate pair of hands that move one card at a time. It tries each form of move and reveal
-in several spellings, and generated tricks on decks of up to 120 cards.
+**Only tested:** that a well-written trick is accepted; that no line is skipped, and its words are
+read as the right move, packet, cards and positions; the notation's own refusals, such as of an
+empty pile; the line that a refusal names, and its wording; and that the listing's columns line up.
+src/rehearsal.tests checks the reading and the refusals against a separate pair of hands that move
+one card at a time. It tries each form of move and reveal in several spellings, and generated tricks
+on decks of up to 120 cards. src/comments.tests tries every character in a comment.
 
 **Crashes.** Reading and planning are proved to end, and the program's own indexes and arithmetic
 are proved not to fail. Three things are checked at run time instead: that a count of a line's words
