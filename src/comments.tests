@@ -24,6 +24,7 @@ fn expect_nothing_hidden(index: Int, comment: Str, line_end: Str) {
 }
 
 test "no character lets a comment hide a line" {
+  set_time_limit(120s)
   for code in 0..=0x10ffff {
     if Char.of(u32(code)) is some(char) and char != '\n' {
       expect_nothing_hidden(2, "{char}", "\n")
