@@ -175,6 +175,11 @@ test "a pile's name is a letter and then letters, digits, - or _, and isn't a sm
   expect outcome("deck 3; deal 2 into {slip}") == "expected the name of a pile, but found `{slip}`"
 }
 
+test "a facing at the end of a deal doesn't become a pile" {
+  expect outcome("deck 8; deal 4 into A B Face-Up; reveal AS face up of A")
+    == "expected the end of the line, but found `Face-Up`"
+}
+
 test "a number can be 2^56, and no more" {
   most = 1 << 56
   expect outcome("deck {most}; lift all onto A; gather A; turn over 1 to {most}; reveal AS face up")
