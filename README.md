@@ -48,7 +48,8 @@ quotes, commas count as spaces, and `#` starts a comment.
 Picture each packet lying on the table. Its top card is the uppermost, whichever way it faces, and
 is at position 1. A line works on the deck unless it names a pile. A pile is made by putting cards
 on a new name, which is a letter followed by any letters, digits, `-` or `_`. Small words such as
-`top`, `and` or `pile` can't be names. `deck` can stand wherever a pile can.
+`top`, `and` or `pile` can't be names, and nor can `face-up`, `face-down`, `faceup` or `facedown`.
+`deck` can stand wherever a pile can.
 
 | Move | What it does |
 |-|-|

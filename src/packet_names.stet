@@ -7,10 +7,11 @@ data Named { packet: Packet, title: Text, size: Size }
 const name_bytes = ascii_set_where(c => c is 'a'..='z' | 'A'..='Z' | '0'..='9' | '_' | '-')
 
 // These can't name a pile. Some aren't in the notation, but would make a slip such as
-// `deal 6 into two piles` or `deal 6 into A and B` mean something that was never intended.
+// `deal 6 into two piles` or `deal 6 into A B face-up` mean something that was never intended.
 const reserved_words: List<Text> = [
-  "all", "and", "at", "bottom", "down", "each", "face", "from", "in", "into", "of", "on", "onto",
-  "out", "over", "pile", "piles", "the", "to", "top", "turning", "up",
+  "all", "and", "at", "bottom", "down", "each", "face", "face-down", "face-up", "facedown",
+  "faceup", "from", "in", "into", "of", "on", "onto", "out", "over", "pile", "piles", "the", "to",
+  "top", "turning", "up",
 ]
 
 // Returns the next word if it could name a packet.
