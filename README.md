@@ -8,6 +8,7 @@ one is examples/four-aces.trick:
 
     # Four hands are dealt, and the dealer's has the aces, with the spade face up.
     deck 52
+    piles A B C packet west north east dealer
     cut 10
     shuffle top leads
     deal 15 into A B C
@@ -42,14 +43,20 @@ It exits with 1 if the trick is refused, 2 if the command line is wrong or the f
 and 3 if output was lost. A closed pipe, as with `| head`, ends it quietly with 141.
 
 ## The notation
-A trick is `deck N`, then a line for each move, and then the reveal. Capitals don't matter outside
-quotes, commas count as spaces, and `#` starts a comment.
+A trick is `deck N`, then a list of its piles if you like, then a line for each move, and then the
+reveal. Capitals don't matter outside quotes, commas count as spaces, and `#` starts a comment.
 
 Picture each packet lying on the table. Its top card is the uppermost, whichever way it faces, and
 is at position 1. A line works on the deck unless it names a pile. A pile is made by putting cards
 on a new name, which is a letter followed by any letters, digits, `-` or `_`. Small words such as
 `top`, `and` or `pile` can't be names, and nor can `face-up`, `face-down`, `faceup` or `facedown`.
 `deck` can stand wherever a pile can.
+
+List your piles, as in `piles A B packet`, and a line that names any other is refused. **Without
+that line, a misspelled name makes a new pile,** so `gather A B onto dekc` prints a deck for a trick
+that you didn't mean. The list comes once, straight after `deck N`, and has one or more different
+names, without `deck`. It only limits the names: a listed pile needn't be used, and doesn't exist
+until a move makes it.
 
 | Move | What it does |
 |-|-|

@@ -1,5 +1,6 @@
 # Four hands are dealt, and the dealer's has the aces, with the spade face up.
 deck 52
+piles A B C packet west north east dealer
 cut 10
 shuffle top leads
 deal 15 into A B C

@@ -53,6 +53,25 @@ test "a reader that goes away ends the tool with 141" with scenarios {
   })
 }
 
+test "a list of piles catches a slip of the pen" with scenarios {
+  with_tool(() => {
+    slip = "deck 8\npiles A B\ndeal 4 into A B\ngather A B onto dekc\nreveal AS face up\n"
+    expect run_command("-", input: slip)
+      == failure(1, "line 4, `gather A B onto dekc`: pile dekc isn't listed in the `piles` line")
+
+    meant = "deck 8\n\n# my piles\nPiles a, B, spare\ndeal 4 into A b\ngather A B onto deck\n"
+    expect run_command("-", input: meant + "reveal AS face up\n") == CommandResult {
+      stdout: """
+        Starting order, from the top of the deck:
+          1-2  free (2 cards)
+            3  AS face up
+          4-8  free (5 cards)
+
+        """,
+    }
+  })
+}
+
 const four_aces: [u8] = embed "../examples/four-aces.trick"
 
 test "the examples in README.md" with scenarios {

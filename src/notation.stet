@@ -1,5 +1,5 @@
-// Reads a trick from its file, which has the deck's size, then the moves, and then the reveal.
-// README.md describes the notation.
+// Reads a trick from its file, which has the deck's size, perhaps a list of piles, then the moves,
+// and then the reveal. README.md describes the notation.
 part packet_names, read_moves, read_reveal
 
 import ./cards { card_named }
@@ -26,7 +26,12 @@ pub fn Rejection.message(self) -> Text {
 }
 
 // The trick so far.
-type Reader { routine: Routine, ending: Ending, piles: Map<Text, Packet> = Map() }
+type Reader {
+  routine: Routine,
+  ending: Ending,
+  piles: Map<Text, Packet> = Map(),  // Those that a move has made, by their names in lower case.
+  listed: Set<Text>? = none,         // The only names that piles may have, if the trick lists them.
+}
   // The hand is empty between lines, so a gather neither leaves cards behind nor picks up strays.
   claim @routine.size_of(hand) == 0
   // Each name has a packet of its own, which isn't the deck or the hand.
@@ -88,6 +93,7 @@ fn Reader.read_statement(edit self, edit words: Words) {
   proved require fits(@ending, @routine)
   claim fits(@ending, @routine)
 
+  if words.accept("piles") { return @read_pile_list(edit words) }
   if words.accept("reveal") { return @read_reveal(edit words) }
   if not @ending.demands.is_empty() { fail words.expected("`reveal`, since the moves are over") }
   @read_move(edit words)

@@ -23,6 +23,38 @@ fn peek_name(words: Words) -> Str? {
   if is_name and not reserved_words.has(word.lower_ascii()) { word } else { none }
 }
 
+// piles NAME...
+fn Reader.read_pile_list(edit self, edit words: Words) {
+  is_after_deck = @listed is none and @routine.steps.is_empty() and @ending.demands.is_empty()
+  if not is_after_deck {
+    fail Mistake { message: "piles are listed only once, straight after the deck's size" }
+  }
+
+  var names = Set<Text>()
+  while names.is_empty() or words.peek() is not none {
+    if words.is_at("deck") {
+      fail Mistake { message: "the deck can't be listed as a pile" }
+    }
+
+    name = peek_name(words) else fail words.expected("the name of a pile")
+    if names.has(name.lower_ascii()) { fail Mistake { message: "pile {name} is listed twice" } }
+    names.add(name.lower_ascii())
+    words.skip()
+  }
+
+  @listed = names
+}
+
+// Returns the next word, which has to be a name that this trick allows for a pile.
+fn Reader.peek_pile_name(self, words: Words) -> Str {
+  name = peek_name(words) else fail words.expected("the name of a pile")
+  if @listed is some(names) and not names.has(name.lower_ascii()) {
+    fail Mistake { message: "pile {name} isn't listed in the `piles` line" }
+  }
+
+  name
+}
+
 fn Reader.the_deck(self) -> Named {
   Named { packet: deck, title: "the deck", size: @routine.size_of(deck) }
 }
@@ -30,7 +62,7 @@ fn Reader.the_deck(self) -> Named {
 // Reads the name of a packet that has been made already, though it may be empty now.
 fn Reader.read_packet(self, edit words: Words) -> Named {
   if words.accept("deck") { return @the_deck() }
-  name = peek_name(words) else fail words.expected("the name of a pile")
+  name = @peek_pile_name(words)
   packet = @piles.get(name.lower_ascii()) else fail Mistake { message: "there's no pile {name}" }
   words.skip()
   Named { packet, title: "pile {name}", size: @routine.size_of(packet) }
@@ -38,7 +70,8 @@ fn Reader.read_packet(self, edit words: Words) -> Named {
 
 // Reads the name of a packet to put cards on. A new name starts a new pile.
 fn Reader.read_destination(edit self, edit words: Words) -> Packet {
-  if not words.is_at("deck") and peek_name(words) is some(name) {
+  if not words.is_at("deck") {
+    name = @peek_pile_name(words)
     unused = hand + 1 + @piles.size
     _ = @piles.get_or_insert(name.lower_ascii(), unused)
   }

@@ -1,4 +1,5 @@
-// Checks which words can name a pile, in every place where the notation has one.
+// Checks which words can name a pile, with and without a list of piles, in every place where the
+// notation has one.
 import ./notation { read_trick }
 
 // Each has a pile in place of the @. It's a sound line after `lift 2 onto @`.
@@ -45,7 +46,54 @@ test "no facing names a pile, in any capitals or any place" (is_capital: [Bool; 
     word.push_char(Char(if is_capital[at] { letter.upper_ascii() } else { letter }))
   }
 
+  expect refusal("deck 8", "piles A {word}") is not none
   for line in lines_with_a_pile {
     expect refusal("deck 8", line.replace("@", word)) is not none
   }
+}
+
+test "a pile that isn't listed is refused by its name, in any place" {
+  earlier_lines = "deck 8\npiles A Packet\nlift 2 onto packet"
+  for line in lines_with_a_pile {
+    expect refusal(earlier_lines, line.replace("@", "PACKET")) is none
+    expect refusal(earlier_lines, line.replace("@", "Pakcet"))
+      == "pile Pakcet isn't listed in the `piles` line"
+  }
+}
+
+test "a list has one or more different names, and doesn't have the deck" {
+  expect refusal("deck 8", each("piles A", "PILES a, Left-hand_2, cut  # deck")) is none
+  expect refusal("deck 8", each("piles", "piles , # A"))
+    == "expected the name of a pile, but the line ends"
+  expect refusal("deck 8", "piles a B A") == "pile A is listed twice"
+  expect refusal("deck 8", each("piles deck", "piles A Deck"))
+    == "the deck can't be listed as a pile"
+  slip = each("2a", "a.b", "é", "AND", "piles", `"B"`)
+  expect refusal("deck 8", "piles A {slip}") == "expected the name of a pile, but found `{slip}`"
+}
+
+test "piles are listed once, straight after the deck's size" {
+  expect refusal("# A trick\ndeck 8\n\n# my piles", "piles B") is none
+  expect refusal("", "piles B")
+    == "expected the deck's size first, as in `deck 52`, but found `piles`"
+
+  // Even a line that changes nothing comes between them.
+  between = each(
+    "piles A",
+    "cut 0",
+    "turn over top 0",
+    "lift 0 onto B",
+    "gather deck",
+    "reveal any face up",
+    "reveal the rest face up",
+  )
+
+  expect refusal("deck 8\n{between}", "piles B")
+    == "piles are listed only once, straight after the deck's size"
+}
+
+test "a listed pile doesn't exist until a move makes it" {
+  dealt = "deck 8\npiles A B C\ndeal 4 into A B"
+  expect refusal(dealt, each("gather A B C", "cut 0 of C")) == "there's no pile C"
+  expect refusal(dealt, "gather A B onto C") is none
 }
