@@ -32,8 +32,8 @@ pub type Gesture =
   | lift(Pile, count: Amount?, onto: Pile)
   | gather(piles: Piles, onto: Pile)
 
-// Each pile is listed from the top.
-pub data Mat { piles: Map<Pile, List<Card>> }
+// Each pile is listed from the top. Only the deck and the allowed piles may be put down.
+pub data Mat { piles: Map<Pile, List<Card>>, allowed: List<Pile> = [:a, :b, :c] }
 pub data Impossible {}
 
 pub fn Mat.new(cards: [Card]) -> Mat { Mat { piles: Map.of_pairs([(Pile.deck, copy cards)]) } }
@@ -48,6 +48,7 @@ fn Mat.pick_up(edit self, pile: Pile, amount: Amount?) -> List<Card> {
 }
 
 fn Mat.put_down(edit self, pile: Pile, cards: [Card]) {
+  if pile != :deck and not @allowed.has(pile) { fail Impossible {} }
   edit below = @piles.get_or_insert(pile, [])
   for card in reverse cards { below.insert(0, card) }
 }

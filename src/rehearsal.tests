@@ -157,6 +157,38 @@ test "each form of each move, at the edges of each kind of packet" {
   }
 }
 
+// Lists the piles, does the moves that the hands then can, and reveals every card.
+fn expect_list_only_limits(start: [Card], listed: [Pile], moves: [(Gesture, Style)]) {
+  var rehearsal = Rehearsal(start)
+  list = "{(moves.first()?.1 else Style {}).piles_line(listed)}\n"
+  rehearsal.text.add(list)
+  rehearsal.mat.allowed = copy listed
+  for (gesture, style) in moves { rehearsal.attempt(gesture, style) }
+  rehearsal.expect_start(start, start)
+
+  // The same moves print the same deck without the list.
+  rehearsal.text = rehearsal.text.replace(list, "")
+  rehearsal.expect_start(start, start)
+}
+
+const pile_lists: List<List<Pile>> = [[:a], [:b], [:c, :a], [:b, :a], [:c, :b, :a]]
+
+test "a list of piles refuses moves onto any other, and never changes the deck" (
+  size: DeckSize,
+  moves: List<(Gesture, Style)>,
+) {
+  expect_list_only_limits(numbered_cards(size), each(pile_lists), moves)
+}
+
+test "each form of each move, under each list of piles" {
+  listed = each(pile_lists)
+  style = each(styles)
+  for gesture in every_gesture(each(Pile.all)) {
+    moves = [(Gesture.lift(:deck, :exactly(5), :a), style), (gesture, style)]
+    expect_list_only_limits(numbered_cards(12), listed, moves)
+  }
+}
+
 // Each card that's shown has to be printed where it lay in `start`, which was all face down, and
 // every other position has to be free.
 fn Rehearsal.expect_shown(self, start: [Card]) {

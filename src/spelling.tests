@@ -14,6 +14,8 @@ pub data Style {
   has_comment: Bool = false,
 }
 
+pub fn Style.piles_line(self, piles: [Pile]) -> Text { @line("piles {names(piles)}") }
+
 // Returns the line for a gesture that's about to be done on the mat.
 pub fn Style.move_line(self, gesture: Gesture, mat: Mat) -> Text {
   @line(match gesture {
