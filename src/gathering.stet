@@ -19,6 +19,9 @@ pub fn gather(edit routine: Routine, piles: [Packet], onto: Packet) {
   claim succeeds == hands.are_different(piles)
   claim if fails { routine.steps == old routine.steps }
   claim routine.size_of(hand) == 0 and routine.deck_size == old routine.deck_size
+  claim every packet: Packet {
+    if packet != onto { routine.size_of(packet) <= (old routine).size_of(packet) }
+  }
 
   // The piles are emptied, their cards end up on `onto`, and every other card stays where it was.
   claim if succeeds {
@@ -45,6 +48,10 @@ pub fn gather(edit routine: Routine, piles: [Packet], onto: Packet) {
   // The last pile is picked up first, so that the first ends up on top.
   for at, pile in reverse piles {
     invariant routine.deck_size == old routine.deck_size
+    invariant every packet: Packet {
+      if packet != hand { routine.size_of(packet) <= (old routine).size_of(packet) }
+    }
+
     invariant every start: List<Card> {
       every packet: Packet {
         if start.size == routine.deck_size {
@@ -70,6 +77,10 @@ fn lift_all(edit routine: Routine, from: Packet, onto: Packet) {
   proved require from != onto
   claim succeeds
   claim routine.size_of(from) == 0 and routine.deck_size == old routine.deck_size
+  claim every packet: Packet {
+    if packet != onto { routine.size_of(packet) <= (old routine).size_of(packet) }
+  }
+
   claim every start: List<Card> {
     every packet: Packet {
       if start.size == routine.deck_size {

@@ -36,6 +36,14 @@ type Reader {
   claim @routine.size_of(hand) == 0
   // Each name has a packet of its own, which isn't the deck or the hand.
   claim every index, pile in @piles.entry_list() { pile.value == hand + 1 + index }
+  // No card is ever on a pile that isn't listed: only the deck and the named piles have cards, and
+  // each of those names is in the list.
+  claim every packet: Packet {
+    if packet > hand + @piles.size { @routine.size_of(packet) == 0 }
+  }
+  claim if @listed is some(names) {
+    every name, _ in @piles { names.has(name) }
+  }
 
 // Whether each move and each revealed card that was handed on so far was accepted.
 spec fn nothing_was_refused() -> Bool {
@@ -92,6 +100,9 @@ fn read_deck_size(edit words: Words) -> Size {
 fn Reader.read_statement(edit self, edit words: Words) {
   proved require fits(@ending, @routine)
   claim fits(@ending, @routine)
+
+  // A list of piles stays as it is for the rest of the trick.
+  claim if old @listed is not none { identical(@listed, old @listed) }
 
   if words.accept("piles") { return @read_pile_list(edit words) }
   if words.accept("reveal") { return @read_reveal(edit words) }

@@ -25,7 +25,14 @@ fn peek_name(words: Words) -> Str? {
 
 // piles NAME...
 fn Reader.read_pile_list(edit self, edit words: Words) {
-  is_after_deck = @listed is none and @routine.steps.is_empty() and @ending.demands.is_empty()
+  // It makes no pile, and moves no card.
+  claim identical(self, Reader { ..old self, listed: @listed })
+  claim if succeeds { @listed is not none }
+
+  is_after_deck = @listed is none
+    and @piles.is_empty()
+    and @routine.steps.is_empty()
+    and @ending.demands.is_empty()
   if not is_after_deck {
     fail Mistake { message: "piles are listed only once, straight after the deck's size" }
   }
@@ -70,6 +77,9 @@ fn Reader.read_packet(self, edit words: Words) -> Named {
 
 // Reads the name of a packet to put cards on. A new name starts a new pile.
 fn Reader.read_destination(edit self, edit words: Words) -> Packet {
+  claim if succeeds { result != hand and result <= hand + @piles.size }
+  claim @piles.size >= old @piles.size
+
   if not words.is_at("deck") {
     name = @peek_pile_name(words)
     unused = hand + 1 + @piles.size
