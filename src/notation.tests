@@ -161,8 +161,14 @@ test "the rest of a packet can be made to face one way" {
     == "position 1 of the deck is already revealed"
 }
 
-test "a name in quotes is compared exactly as it's written" {
-  expect outcome(`deck 3; reveal "AS" "as" AS face up`) == `1 "AS" up, 2 "as" up, 3 AS up`
+test "a card can't be revealed again in another spelling" {
+  expect outcome(`deck 3; reveal AS "AS" "as" face up`) == "AS is already revealed"
+  expect outcome(`deck 4; reveal AS face up; reveal "as" face up at 2`) == "AS is already revealed"
+  expect outcome(`deck 4; reveal "red joker" face up; reveal " Red  Joker" face down at bottom`)
+    == `" Red  Joker" is already revealed`
+}
+
+test "a name in quotes can't be repeated or blank" {
   expect outcome(`deck 3; reveal "joker" "joker" face up`) == `"joker" is already revealed`
   expect outcome(`deck 3; reveal " " face up`)
     == "expected a card such as AS, 10H or \"joker\", but found `\" \"`"
