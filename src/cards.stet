@@ -12,6 +12,23 @@ pub fn card_named(word: Str) -> Text? {
     return word
   }
 
+  playing_card(word)
+}
+
+// Returns a text that two names share exactly when they mean the same card. It leaves out the
+// quotes, the capitals A to Z, spaces at either end and extra spaces between words.
+pub fn identity(name: Str) -> Text {
+  plain = name.trim_chars("\"").words().list().join(" ").upper_ascii()
+  playing_card(plain) else plain
+}
+
+// Whether both are names, and of the same card.
+pub spec fn name_one_card(a: Text?, b: Text?) -> Bool {
+  a is some(first) and b is some(second) and identity(first) == identity(second)
+}
+
+// Returns the one spelling of a rank and a suit.
+fn playing_card(word: Str) -> Text? {
   code = word.upper_ascii().replace("T", "10")
   is_card = suits.any(suit => code.strip_suffix(suit) is some(rank) and ranks.has(rank))
   if is_card { code } else { none }

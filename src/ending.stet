@@ -1,4 +1,5 @@
 // The reveal: how the magician wants the cards to lie when the last move is done.
+import ./cards { name_one_card }
 import ./moves { Facing, Packet, Placement }
 import ./routine { Routine }
 
@@ -32,7 +33,7 @@ pub type Ending {
 
 pub spec fn clash(a: Demand, b: Demand) -> Bool {
   (a.placement.packet == b.placement.packet and a.placement.depth == b.placement.depth)
-    or (a.card is not none and a.card == b.card)
+    or name_one_card(a.card, b.card)
 }
 
 pub spec fn is_revealed(demands: [Demand], packet: Int, depth: Int) -> Bool {

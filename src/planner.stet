@@ -1,4 +1,5 @@
 // Works out the starting order from the reveal.
+import ./cards { name_one_card }
 import ./ending { Demand, Ending, fits }
 import ./hands { Card }
 import ./moves { deck }
@@ -36,7 +37,7 @@ pub fn plan(routine: Routine, ending: Ending) -> List<Demand> {
   }
 
   claim every i in 0..result.size {
-    every j in 0..i { result[i].card is none or result[i].card != result[j].card }
+    every j in 0..i { not name_one_card(result[i].card, result[j].card) }
   }
 
   var stack = ending.demands.map(demand => {

@@ -2,6 +2,7 @@
 // rules in NOTES.md from the plan to that text.
 part proofs/starting_order
 
+import ./cards { name_one_card }
 import ./ending { Demand, is_revealed }
 import ./hands { Card }
 import ./listing { Run, agrees, covers, is_in_order, listing, lists_each_position, page }
@@ -28,12 +29,13 @@ spec fn ends_in_reveal(start: [Card], trick: Trick) -> Bool {
   }
 }
 
-// Whether each card that's named has only one line, and that line has only one position.
+// Whether each card that's named has only one line, in any of its spellings, and that line has only
+// one position.
 spec fn names_each_card_once(runs: [Run]) -> Bool {
   every i, run in runs {
     if run.content is :card(some(name), _) {
       run.count == 1 and every j in 0..i {
-        if runs[j].content is :card(other, _) { other != name }
+        if runs[j].content is :card(other, _) { not name_one_card(name, other) }
       }
     }
   }

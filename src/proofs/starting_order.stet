@@ -26,7 +26,7 @@ proof fn run_has_the_demand(run: Run, stack: [Demand], deck_size: Int, demand: D
 proof fn runs_repeat_no_card(runs: [Run], stack: [Demand], deck_size: Int) {
   require lists_each_position(runs, deck_size), every run in runs { agrees(run, stack) }
   require every i in 0..stack.size {
-    every j in 0..i { stack[i].card is none or stack[i].card != stack[j].card }
+    every j in 0..i { not name_one_card(stack[i].card, stack[j].card) }
   }
 
   claim names_each_card_once(runs)
