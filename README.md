@@ -80,6 +80,12 @@ A card is a rank (`A`, `2` to `10` or `T`, `J`, `Q`, `K`) and a suit (`C`, `D`, 
 other in quotes, such as `"red joker"` or `"second AS"`, and write `any` if only its facing matters.
 No card or position can be revealed twice, and a trick can reveal at most 5,000,000 cards.
 
+Two names in quotes are the same card if they differ only in the capitals A to Z, in spaces at
+either end, or in how many spaces stand between two words. One that spells a playing card in that
+way, such as `"as"` or `" TH "`, is that card, and is printed as `AS` or `10H`. Any other is printed
+as it's written. **Nothing else is guessed:** `"ace of spades"`, `"second AS"` and `"any"` are cards
+of their own, so a trick that reveals both `AS` and `"ace of spades"` asks for two cards.
+
 ## What's proved and what's tested
 src/hands.stet says what each move does to real cards. The proofs are stated in its terms, and hold
 for every deck and every list of moves. They start from the trick as it was read, and end at the

@@ -3,13 +3,13 @@
 const ranks: List<Text> = ["A", "2", "3", "4", "5", "6", "7", "8", "9", "10", "J", "Q", "K"]
 const suits: List<Text> = ["C", "D", "H", "S"]
 
-// Returns the one spelling of the card that a word names, or none if it doesn't name one. A card
-// is a rank and a suit, such as 10H or th, or else any name in quotes, such as "red joker".
+// Returns how to print the card that a word names, or none if it doesn't name one. A card is a rank
+// and a suit, such as 10H, th or "th", or else any other name in quotes, such as "red joker".
 pub fn card_named(word: Str) -> Text? {
   if word.strip_prefix("\"")?.strip_suffix("\"") is some(name) {
     // The name is printed as it's written, so it mustn't be able to upset a terminal.
     if name.is_blank() or name.chars.any(char => char.is_unsafe_to_print()) { return none }
-    return word
+    return playing_card(name.trim()) else word
   }
 
   playing_card(word)
@@ -18,12 +18,17 @@ pub fn card_named(word: Str) -> Text? {
 // Returns a text that two names share exactly when they mean the same card. It leaves out the
 // quotes, the capitals A to Z, spaces at either end and extra spaces between words.
 pub fn identity(name: Str) -> Text {
+  // Other claims call this, and would say nothing of a name for which it didn't return.
+  claim never panics
+  claim terminates
+
   plain = name.trim_chars("\"").words().list().join(" ").upper_ascii()
   playing_card(plain) else plain
 }
 
 // Whether both are names, and of the same card.
 pub spec fn name_one_card(a: Text?, b: Text?) -> Bool {
+  opaque
   a is some(first) and b is some(second) and identity(first) == identity(second)
 }
 
@@ -35,8 +40,8 @@ fn playing_card(word: Str) -> Text? {
 }
 
 test "a playing card has one spelling" {
-  expect card_named(each("AS", "as", "As")) == "AS"
-  expect card_named(each("10H", "TH", "th")) == "10H"
+  expect card_named(each("AS", "as", "As", `"as"`)) == "AS"
+  expect card_named(each("10H", "TH", "th", `" TH "`)) == "10H"
 }
 
 test "any other card is named in quotes" { expect card_named(`"red Joker"`) == `"red Joker"` }

@@ -1,5 +1,5 @@
 // The reveal: how the magician wants the cards to lie when the last move is done.
-import ./cards { name_one_card }
+import ./cards { identity, name_one_card }
 import ./moves { Facing, Packet, Placement }
 import ./routine { Routine }
 
@@ -13,7 +13,7 @@ pub const max_revealed = 5_000_000
 pub type Ending {
   pub readonly demands: List<Demand> = [],
   positions: Set<(Packet, Size)> = Set(),
-  cards: Set<Text> = Set(),
+  cards: Set<Text> = Set(),  // Each card's identity, and not its name as it was written.
 }
   claim @demands.size <= max_revealed
   // The two sets hold just what the demands have, so that a clash is quick to find.
@@ -22,10 +22,10 @@ pub type Ending {
   }
   claim every position in @positions { is_revealed(@demands, position.0, position.1) }
   claim every demand in @demands {
-    if demand.card is some(card) { @cards.has(card) }
+    if demand.card is some(name) { @cards.has(identity(name)) }
   }
   claim every card in @cards {
-    any demand in @demands { demand.card == card }
+    any demand in @demands { demand.card is some(name) and identity(name) == card }
   }
   claim every i in 0..@demands.size {
     every j in 0..i { not clash(@demands[i], @demands[j]) }
@@ -67,10 +67,11 @@ pub fn Ending.add(edit self, take demand: Demand) {
 
   Placement { packet, depth, .. } = demand.placement
   if @has_position(packet, depth) { fail Clash.position_taken }
-  if demand.card is some(card) and @cards.has(card) { fail Clash.card_taken }
+  card = demand.card.map(name => identity(name))
+  if card is some(known) and @cards.has(known) { fail Clash.card_taken }
   if @demands.size == max_revealed { fail TooManyCards {} }
 
-  if demand.card is some(card) { @cards.add(card) }
+  if card is some(known) { @cards.add(known) }
   @positions.add((packet, depth))
   @demands.push(demand)
 }
