@@ -161,6 +161,11 @@ test "the rest of a packet can be made to face one way" {
     == "position 1 of the deck is already revealed"
 }
 
+test "a second `the rest` of a packet is refused, and not ignored" {
+  expect outcome("deck 4; reveal AS face up; reveal the rest face up; reveal the rest face down")
+    == "the rest of the deck is already revealed"
+}
+
 test "a card can't be revealed again in another spelling" {
   expect outcome(`deck 3; reveal AS "AS" "as" face up`) == "AS is already revealed"
   expect outcome(`deck 4; reveal AS face up; reveal "as" face up at 2`) == "AS is already revealed"
