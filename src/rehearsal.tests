@@ -25,7 +25,7 @@ fn entries(printed: Str) -> List<Text> {
 fn entry(name: Str, is_up: Bool) -> Text { "{name} {facing(is_up)}" }
 
 // A trick that's written down as the hands perform it.
-type Rehearsal { mat: Mat, text: Text, shown: List<Sight> = [] }
+type Rehearsal { mat: Mat, text: Text, reveals: List<Reveal> = [], shown: List<Sight> = [] }
 
 fn Rehearsal.new(start: [Card]) -> Rehearsal {
   Rehearsal { mat: Mat(start), text: "deck {start.size}\n" }
@@ -43,7 +43,9 @@ fn Rehearsal.attempt(edit self, gesture: Gesture, style: Style) {
 // The same, for a line of the reveal.
 fn Rehearsal.attempt_reveal(edit self, shown: Reveal, style: Style) {
   line = style.reveal_line(shown, @mat)
+  if shown.repeats_a_rest(@reveals) { return @expect_refusal(line) }
   @shown = shown.added_to(@shown, @mat) catch _ { return @expect_refusal(line) }
+  @reveals.push(shown)
   @text.add("{line}\n")
 }
 
@@ -244,6 +246,23 @@ test "each form of reveal, followed by each other in the same packet or another"
       rehearsal.expect_shown(start)
     }
   }
+}
+
+// A row fills pile a, so there the first `the rest` may have no card left.
+test "the rest of each packet is accepted just once, whatever comes between" {
+  start = numbered_cards(12)
+  lines: List<Reveal> = [
+    :rest(:deck, true),
+    :rest(:deck, false),
+    :rest(:a, true),
+    :rest(:a, false),
+    :row(:a, [:quoted(1), :any_card], true, :top),
+  ]
+
+  var rehearsal = Rehearsal(start)
+  rehearsal.attempt(:lift(:deck, :exactly(2), :a), Style {})
+  for style in styles { rehearsal.attempt_reveal(each(lines), style) }
+  rehearsal.expect_shown(start)
 }
 
 test "a whole pack is revealed, in a deck of a thousand cards" {

@@ -25,6 +25,11 @@ pub fn Name.printed(self) -> Text {
 // A card that the audience is to see. Its index counts from 0 at the top of its pile.
 pub data Sight { pile: Pile, index: Int, name: Name, is_up: Bool }
 
+// Whether this line and an earlier one are both for the rest of one pile, whichever way they face.
+pub fn Reveal.repeats_a_rest(self, earlier: [Reveal]) -> Bool {
+  self is :rest(pile, _) and earlier.any(line => line is :rest(other, _) and other == pile)
+}
+
 // Returns all that's shown once one more line is added.
 pub fn Reveal.added_to(self, earlier: [Sight], mat: Mat) -> List<Sight> {
   var all = copy earlier
