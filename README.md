@@ -74,7 +74,7 @@ until a move makes it.
 | `reveal AS face up` | The ace of spades is face up on top of the deck. |
 | `reveal KH QH JH face down at 4 of A` | Those cards are at positions 4, 5 and 6 of pile A. |
 | `reveal 2C 3C face up at bottom` | Those are the deck's last two cards. There's also `at top`. |
-| `reveal the rest face down`, `reveal the rest of A face up` | Each card of the packet that no earlier line reveals faces that way. |
+| `reveal the rest face down`, `reveal the rest of A face up` | Each card of the packet that no earlier line reveals faces that way. A packet can have only one such line. |
 
 A card is a rank (`A`, `2` to `10` or `T`, `J`, `Q`, `K`) and a suit (`C`, `D`, `H`, `S`). Name any
 other in quotes, such as `"red joker"` or `"second AS"`, and write `any` if only its facing matters.

@@ -13,7 +13,8 @@ pub const max_revealed = 5_000_000
 pub type Ending {
   pub readonly demands: List<Demand> = [],
   positions: Set<(Packet, Size)> = Set(),
-  cards: Set<Text> = Set(),  // Each card's identity, and not its name as it was written.
+  cards: Set<Text> = Set(),    // Each card's identity, and not its name as it was written.
+  rests: Set<Packet> = Set(),  // The packets that have had `the rest`, even if no card was left.
 }
   claim @demands.size <= max_revealed
   // The two sets hold just what the demands have, so that a clash is quick to find.
@@ -50,6 +51,7 @@ pub spec fn fits(ending: Ending, routine: Routine) -> Bool {
 }
 
 pub type Clash = position_taken | card_taken
+pub data RestTaken {}
 pub data TooManyCards {}
 
 pub fn Ending.new() -> Ending { Ending {} }
@@ -64,6 +66,7 @@ pub fn Ending.add(edit self, take demand: Demand) {
   claim (fails Clash(_)) == any earlier in old @demands { clash(earlier, old demand) }
   claim if fails { (fails Clash(_)) or @demands.size == max_revealed }
   claim @demands == if succeeds { old @demands + [old demand] } else { old @demands }
+  claim @rests == old @rests
 
   Placement { packet, depth, .. } = demand.placement
   if @has_position(packet, depth) { fail Clash.position_taken }
@@ -76,7 +79,8 @@ pub fn Ending.add(edit self, take demand: Demand) {
   @demands.push(demand)
 }
 
-// Demands a facing of each card in the packet that isn't revealed yet.
+// Demands a facing of each card in the packet that isn't revealed yet. A packet can have this
+// only once, since a second time would ask for nothing.
 pub fn Ending.add_rest(edit self, routine: Routine, packet: Packet, facing: Facing) {
   // Nothing earlier changes, and the whole packet ends up revealed.
   claim (old @demands).is_prefix_of(@demands)
@@ -84,8 +88,15 @@ pub fn Ending.add_rest(edit self, routine: Routine, packet: Packet, facing: Faci
     every depth in 0..routine.size_of(packet) { is_revealed(@demands, packet, depth) }
   }
 
-  // It fails only if the packet alone is too large, or there's no room for one of its cards.
-  claim if fails and routine.size_of(packet) <= max_revealed {
+  // It's refused as a repeat exactly when it has been done to this packet before.
+  claim (fails RestTaken) == (old @rests).has(packet)
+  claim every other: Packet {
+    @rests.has(other) == ((old @rests).has(other) or (succeeds and other == packet))
+  }
+
+  // Otherwise it fails only if the packet alone is too large, or there's no room for one of its
+  // cards.
+  claim if fails and not (fails RestTaken) and routine.size_of(packet) <= max_revealed {
     @demands.size == max_revealed
       and any depth in 0..routine.size_of(packet) { not is_revealed(@demands, packet, depth) }
   }
@@ -99,6 +110,7 @@ pub fn Ending.add_rest(edit self, routine: Routine, packet: Packet, facing: Faci
       and demand.placement.depth < routine.size_of(packet)
   }
 
+  if @rests.has(packet) { fail RestTaken {} }
   if routine.size_of(packet) > max_revealed { fail TooManyCards {} }
   for depth in 0..routine.size_of(packet) {
     if @has_position(packet, depth) { continue }
@@ -106,4 +118,6 @@ pub fn Ending.add_rest(edit self, routine: Routine, packet: Packet, facing: Faci
     @positions.add((packet, depth))
     @demands.push(Demand { card: none, placement: Placement { packet, depth, facing } })
   }
+
+  @rests.add(packet)
 }

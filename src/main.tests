@@ -72,6 +72,36 @@ test "a list of piles catches a slip of the pen" with scenarios {
   })
 }
 
+test "each packet has its own rest, and a card has its proper spelling" with scenarios {
+  input = """
+    deck 6
+    deal 2 into A
+    reveal " th " "Red Joker" face up of A
+    reveal the rest of A face down
+    reveal AS "ace of spades" face up
+    reveal the rest face down
+
+    """
+  with_tool(() => {
+    expect run_command("-", input: input) == CommandResult {
+      stdout: """
+        Starting order, from the top of the deck:
+            1  "Red Joker" face up
+            2  10H face up
+            3  AS face up
+            4  "ace of spades" face up
+          5-6  any card face down (2 cards)
+
+        """,
+    }
+
+    expect run_command("-", input: input + "reveal the rest of a face down\n") == failure(
+      1,
+      "line 7, `reveal the rest of a face down`: the rest of pile a is already revealed",
+    )
+  })
+}
+
 const four_aces: [u8] = embed "../examples/four-aces.trick"
 
 test "the examples in README.md" with scenarios {

@@ -3,7 +3,7 @@
 part packet_names, read_moves, read_reveal
 
 import ./cards { card_named }
-import ./ending { Clash, Demand, Ending, TooManyCards, fits, max_revealed }
+import ./ending { Clash, Demand, Ending, RestTaken, TooManyCards, fits, max_revealed }
 import ./gathering { gather, hand }
 import ./moves {
   Action, Deal, Facing, Group, Half, Move, Packet, Placement, Refusal, Shuffle, Transfer, deck,

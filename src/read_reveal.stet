@@ -21,7 +21,12 @@ fn Reader.read_rest(edit self, edit words: Words) {
   source = @read_source_after(edit words, "of")
   facing = read_facing(edit words)
   words.end()
-  @ending.add_rest(@routine, source.packet, facing) catch _ { fail too_many_cards() }
+  @ending.add_rest(@routine, source.packet, facing) catch refusal {
+    fail match refusal {
+      RestTaken(_) => Mistake { message: "the rest of {source.title} is already revealed" }
+      TooManyCards(_) => too_many_cards()
+    }
+  }
 }
 
 // Reads one or more cards. `any` stands for a card whose name doesn't matter, and is read as none.
