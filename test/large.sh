@@ -31,13 +31,15 @@ reveal the rest face up
 END
 expect_listing '  1-999999  any card face down (999999 cards)' '   1000000  AS face down'
 
-expect_too_many() {
+expect_refusal() {
   code=0
   "$PROGRAM" trick > out 2> err || code=$?
-  echo "cardstack: $1: a trick can reveal at most 5,000,000 cards" | diff - err
+  echo "cardstack: $1: $2" | diff - err
   [ "$code" = 1 ]
   [ ! -s out ]
 }
+
+expect_too_many() { expect_refusal "$1" 'a trick can reveal at most 5,000,000 cards'; }
 
 # Five million cards can be revealed. One more is refused, though no packet has that many.
 halves() { printf 'deck %s\nlift 2500000 onto A\nreveal the rest of A face up\n' "$1"; }
@@ -49,3 +51,20 @@ expect_too_many 'line 4, `reveal the rest face up`'
 
 printf 'deck 5000001\nlift 1 onto A\nreveal the rest face up\nreveal AS face up of A\n' > trick
 expect_too_many 'line 4, `reveal AS face up of A`'
+
+# A million piles are listed and dealt, and one more name is still noticed.
+piles() { awk 'BEGIN { for (n = 1; n <= 1000000; n++) printf " p%d", n; print "" }'; }
+{ echo 'deck 1000000'; printf piles; piles; printf 'deal all into'; piles; } > dealt
+{ cat dealt; echo 'reveal AS face up of P1000000'; } > trick
+expect_listing '  1-999999  free (999999 cards)' '   1000000  AS face up'
+
+{ cat dealt; echo 'gather p1 onto p0'; } > trick
+expect_refusal 'line 4, `gather p1 onto p0`' "pile p0 isn't listed in the \`piles\` line"
+
+# The first of a million named cards is still known in another spelling.
+{
+  echo 'deck 1000001'
+  awk 'BEGIN { for (n = 1; n <= 1000000; n++) printf "reveal \"card %d\" face up at %d\n", n, n }'
+  echo 'reveal "Card  1" face up at bottom'
+} > trick
+expect_refusal 'line 1000002, `reveal "Card  1" face up at bottom`' '"Card  1" is already revealed'
