@@ -94,7 +94,9 @@ text that's written to standard output.
 **Proved of the printed listing** (src/main.stet, src/starting_order.stet, src/listing.stet):
 - A deck ends in the reveal, with every card facing the right way, if and only if it's stacked as
   the listing says. So a free position never matters, and every other position does.
-- The listing has each position of the deck exactly once, in order, and no named card twice.
+- The listing has each position of the deck exactly once, in order, and no named card twice. Names
+  are compared by `identity` in src/cards.stet. That it joins just the spellings above is only
+  tested.
 - A trick that's accepted gets that listing and nothing else, or exits with 3 if the write fails.
   That leaves out a closed pipe, which ends the program at once. A trick that's refused prints no
   deck, and exits with 1.
@@ -106,24 +108,30 @@ text that's written to standard output.
 - No move loses a card or makes one.
 - A gather empties its piles, puts their cards on the destination with the first pile on top, and
   moves nothing else. It goes through a packet with no name, the hand, which is empty between lines.
+- Once a list of piles has been read, it never changes, and no line leaves a card on a pile that
+  isn't in it. Reading the list moves no card and makes no pile.
 
 **Proved of the reveal** (src/ending.stet, src/notation.stet):
 - Every revealed position lies inside its packet.
-- A card is refused as already revealed exactly when its position or its name came earlier, and the
-  whole trick is then refused.
+- A card is refused as already revealed exactly when its position or its identity came earlier,
+  and the whole trick is then refused.
 - `the rest` is every card of its packet that wasn't revealed earlier, and asks only for a facing.
+  It's refused as a repeat exactly when that packet has had one, and so is the whole trick.
 - A reveal never holds more than 5,000,000 cards, and is refused as too large only if it has more.
 
 **Only tested:** that a well-written trick is accepted; that no line is skipped, and its words are
-read as the right move, packet, cards and positions; the notation's own refusals, such as of an
-empty pile; the line that a refusal names, and its wording; and that the listing's columns line up.
+read as the right move, list, packet, cards and positions; that listing the piles never changes the
+printed deck; the notation's own refusals, such as of an empty pile or of `face-up` as a name; the
+line that a refusal names, and its wording; and that the listing's columns line up.
 src/rehearsal.tests checks the reading and the refusals against a separate pair of hands that move
 one card at a time. It tries each form of move and reveal in several spellings, and generated tricks
-on decks of up to 120 cards. src/comments.tests tries every character in a comment.
+on decks of up to 120 cards, with and without a list of piles. src/cards.tests draws spellings of
+cards, and src/comments.tests tries every character in a comment.
 
 **Crashes.** Reading and planning are proved to end, and the program's own indexes and arithmetic
 are proved not to fail. Three things are checked at run time instead: that a count of a line's words
 doesn't overflow, that a deal is read with a pile, and that only a named card can be named twice.
 The libraries' own checks, time and memory aren't covered. The program is tested on a million moves,
-on a deck of 2^56 cards and on the largest reveal, which can take up to 1.7 GB. Its time grows with
-the number of moves times the number of revealed cards.
+on a million piles, on a deck of 2^56 cards and on the largest reveal, which can take 1.7 GB, or
+more if its cards have names. Its time grows with the number of moves times the number of revealed
+cards.
