@@ -1,26 +1,30 @@
 # Notes
 
 ## Open questions
-- **Does a no-break space count as a space in a name in quotes?** Here only the ordinary space
-  does, since nothing else is to be guessed. So `"red joker"` with a no-break space, as pasted from
-  a web page, looks the same and is another card.
+None.
 
 ## Rules that must always hold
-1. If I stack the deck as printed and do my moves, I get my reveal, with every card facing the
-   right way.
-2. A free position really is free: whatever I put there, either way up, the trick still works.
-3. A position that isn't free really matters: if I get it wrong, the reveal is wrong.
+1. If I stack the deck as printed and do my moves, I get every reveal at its moment, with every card
+   facing the right way.
+2. A free position matters to no phase: whatever I put there, either way up, the trick still works.
+3. Every other position matters to at least one phase: if I get it wrong, a reveal is wrong.
 4. I'm never told to put two cards in one position, a card outside the deck, or one card in two
    positions, in any of the spellings that README.md gives for it.
 5. A move that can't be done, such as an impossible shuffle, is refused by name, and no deck is
    printed. A move that can be done isn't refused as impossible.
 6. If I list my piles, no card ever goes onto a pile that I didn't list.
 7. Listing my piles never changes the deck that's printed. It can only get the trick refused.
+8. My reveals are refused as clashing only if no deck, with at most one of each named card, could
+   give them all.
 
 ## Other rules
-- For now, reveals come only after the last move.
 - The cards of `the rest` count toward the 5,000,000 that a trick can reveal.
 - Only the first mistake in a file is reported.
+- A reveal's cards are checked from the top, once its line has been read and fits its packet. A card
+  that breaks its own phase's rules is refused as already revealed, even if it also clashes with an
+  earlier phase. One that clashes is refused for that, even if it's also one card too many.
+- A clash spells a card as the listing would. It spells a pile as the refused line does, or, to say
+  where a card is now, as the move that made that pile did.
 - A line ends with LF or CR LF. One with any other line break inside it, such as a lone CR, is
   refused, even if that's in a comment.
 - A move or a reveal that works on an empty packet is refused, since it's nearly always a slip. An
