@@ -84,7 +84,9 @@ Two names in quotes are the same card if they differ only in the capitals A to Z
 either end, or in how many spaces stand between two words. One that spells a playing card in that
 way, such as `"as"` or `" TH "`, is that card, and is printed as `AS` or `10H`. Any other is printed
 as it's written. **Nothing else is guessed:** `"ace of spades"`, `"second AS"` and `"any"` are cards
-of their own, so a trick that reveals both `AS` and `"ace of spades"` asks for two cards.
+of their own, so a trick that reveals both `AS` and `"ace of spades"` asks for two cards. **Only the
+ordinary space counts as a space,** so `"red joker"` with a no-break space, as pasted from a web
+page, looks the same and is another card.
 
 ## What's proved and what's tested
 src/hands.stet says what each move does to real cards. The proofs are stated in its terms, and hold
