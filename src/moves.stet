@@ -1,4 +1,4 @@
-// The moves, and how to follow one card backward through each of them.
+// The moves, and how to follow one card backward or forward through each of them.
 //
 // A move is undone by arithmetic on a card's position, so no packet is ever laid out in memory.
 part proofs/moves
@@ -168,10 +168,13 @@ fn undo_turn(group: Group, after: Placement) -> Placement {
 }
 
 fn Shuffle.depth_before(self, size: Size, depth: Size) -> Size {
-  top_size = if @larger == :top { size - size / 2 } else { size / 2 }
   is_from_leader = depth % 2 == 0
   is_from_top = is_from_leader == (@leader == :top)
-  if is_from_top { depth / 2 } else { top_size + depth / 2 }
+  if is_from_top { depth / 2 } else { @top_size(size) + depth / 2 }
+}
+
+fn Shuffle.top_size(self, size: Size) -> Size {
+  if @larger == :top { size - size / 2 } else { size / 2 }
 }
 
 fn Deal.undo(self, source: Packet, after: Placement) -> Placement {
@@ -197,4 +200,62 @@ fn undo_lift(lift: Transfer, source: Packet, after: Placement) -> Placement {
   if after.packet != lift.onto { return after }
   if after.depth < lift.count { return Placement { ..after, packet: source } }
   Placement { ..after, depth: after.depth - lift.count }
+}
+
+// Returns how a card lies after the move, given how it lay before it. `size` is as for `undo`.
+pub fn Move.redo(self, size: Size, before: Placement) -> Placement {
+  proved require hands.is_possible(self, size)
+  proved require if before.packet == @packet {
+    before.depth < size
+  } else {
+    before.depth + cards_received(self, before.packet) < 1 << 56
+  }
+
+  match @action {
+    :deal(deal) => deal.redo(@packet, before)
+    :lift(lift) => redo_lift(lift, @packet, before)
+    _ if before.packet != @packet => before
+    // A cut is undone by cutting the other cards, and a turn by turning again.
+    :cut(count) => Placement { ..before, depth: depth_before_cut(size - count, size, before.depth) }
+    :turn(group) => undo_turn(group, before)
+    :shuffle(shuffle) => Placement { ..before, depth: shuffle.depth_after(size, before.depth) }
+  }
+}
+
+fn Shuffle.depth_after(self, size: Size, depth: Size) -> Size {
+  proved require hands.can_interleave(self, size), depth < size
+
+  is_from_top = depth < @top_size(size)
+  depth_in_half = if is_from_top { depth } else { depth - @top_size(size) }
+  if is_from_top == (@leader == :top) { 2 * depth_in_half } else { 2 * depth_in_half + 1 }
+}
+
+fn Deal.redo(self, source: Packet, before: Placement) -> Placement {
+  proved require @piles.size > 0
+  proved require if @piles.find(before.packet) is some(seat) {
+    before.depth + @share(seat) < 1 << 56
+  }
+
+  if before.packet != source {
+    seat = @piles.find(before.packet) else return before
+    return Placement { ..before, depth: before.depth + @share(seat) }
+  }
+
+  if before.depth >= @count { return Placement { ..before, depth: before.depth - @count } }
+  round = before.depth / @piles.size
+  seat = before.depth % @piles.size
+  facing = if @is_turning { flipped(before.facing) } else { before.facing }
+  Placement { packet: @piles[seat], depth: @share(seat) - 1 - round, facing }
+}
+
+fn redo_lift(lift: Transfer, source: Packet, before: Placement) -> Placement {
+  proved require if before.packet == lift.onto { before.depth + lift.count < 1 << 56 }
+
+  if before.packet == lift.onto {
+    return Placement { ..before, depth: before.depth + lift.count }
+  }
+
+  if before.packet != source { return before }
+  if before.depth < lift.count { return Placement { ..before, packet: lift.onto } }
+  Placement { ..before, depth: before.depth - lift.count }
 }

@@ -149,3 +149,19 @@ pub fn Routine.trace_back(self, end: Placement) -> Placement {
 
   placement
 }
+
+// Returns how the moves so far leave a card that lay as `origin` in the starting deck.
+pub fn Routine.follow(self, origin: Placement) -> Placement {
+  proved require origin.packet == deck and origin.depth < @deck_size
+
+  claim result.depth < @size_of(result.packet)
+  claim every start: List<Card> {
+    if start.size == @deck_size {
+      is_same_card(start, origin, performed(start, @steps, result.packet), result)
+    }
+  }
+
+  var placement = origin
+  for step in @steps { placement = step.move.redo(step.size, placement) }
+  placement
+}
