@@ -113,7 +113,7 @@ text that's written to standard output.
 - Once a list of piles has been read, it never changes, and no line leaves a card on a pile that
   isn't in it. Reading the list moves no card and makes no pile.
 
-**Proved of the reveal** (src/ending.stet, src/notation.stet):
+**Proved of the reveal** (src/reveals.stet, src/notation.stet):
 - Every revealed position lies inside its packet.
 - A card is refused as already revealed exactly when its position or its identity came earlier,
   and the whole trick is then refused.

@@ -3,16 +3,16 @@
 part packet_names, read_moves, read_reveal
 
 import ./cards { card_named }
-import ./ending { Clash, Demand, Ending, RestTaken, TooManyCards, fits, max_revealed }
 import ./gathering { gather, hand }
 import ./moves {
   Action, Deal, Facing, Group, Half, Move, Packet, Placement, Refusal, Shuffle, Transfer, deck,
 }
+import ./reveals { Demand, Repeat, RestTaken, Reveals, TooManyCards, fits, max_revealed }
 import ./routine { Routine }
 import ./words { Mistake, Words }
 
-pub type Trick { pub readonly routine: Routine, pub readonly ending: Ending }
-  claim fits(@ending, @routine)
+pub type Trick { pub readonly routine: Routine, pub readonly reveals: Reveals }
+  claim fits(@reveals, @routine)
 
 // Why a trick is refused.
 pub type Rejection = bad_line(number: Int, text: Text, reason: Text) | no_deck | no_reveal
@@ -28,7 +28,7 @@ pub fn Rejection.message(self) -> Text {
 // The trick so far.
 type Reader {
   routine: Routine,
-  ending: Ending,
+  reveals: Reveals,
   piles: Map<Text, Packet> = Map(),  // Those that a move has made, by their names in lower case.
   listed: Set<Text>? = none,         // The only names that piles may have, if the trick lists them.
 }
@@ -49,8 +49,8 @@ type Reader {
 spec fn nothing_was_refused() -> Bool {
   Routine.add never failed
     and gather never failed
-    and Ending.add never failed
-    and Ending.add_rest never failed
+    and Reveals.add never failed
+    and Reveals.add_rest never failed
 }
 
 pub fn read_trick(text: Str) -> Trick {
@@ -67,13 +67,13 @@ pub fn read_trick(text: Str) -> Trick {
   }
 
   reader = take started else fail Rejection.no_deck
-  if reader.ending.demands.is_empty() { fail Rejection.no_reveal }
-  Trick { routine: reader.routine, ending: reader.ending }
+  if reader.reveals.demands.is_empty() { fail Rejection.no_reveal }
+  Trick { routine: reader.routine, reveals: reader.reveals }
 }
 
 fn read_line(edit started: Reader?, line: Str) {
-  proved require if started is some(reader) { fits(reader.ending, reader.routine) }
-  claim if started is some(reader) { fits(reader.ending, reader.routine) }
+  proved require if started is some(reader) { fits(reader.reveals, reader.routine) }
+  claim if started is some(reader) { fits(reader.reveals, reader.routine) }
   claim if succeeds { nothing_was_refused() }
 
   var words = Words.new(line)
@@ -81,7 +81,7 @@ fn read_line(edit started: Reader?, line: Str) {
   if edit started is some(reader) {
     reader.read_statement(edit words)
   } else {
-    started = Reader { routine: Routine.new(read_deck_size(edit words)), ending: Ending.new() }
+    started = Reader { routine: Routine.new(read_deck_size(edit words)), reveals: Reveals.new() }
   }
 }
 
@@ -98,15 +98,15 @@ fn read_deck_size(edit words: Words) -> Size {
 }
 
 fn Reader.read_statement(edit self, edit words: Words) {
-  proved require fits(@ending, @routine)
-  claim fits(@ending, @routine)
+  proved require fits(@reveals, @routine)
+  claim fits(@reveals, @routine)
 
   // A list of piles stays as it is for the rest of the trick.
   claim if old @listed is not none { identical(@listed, old @listed) }
 
   if words.accept("piles") { return @read_pile_list(edit words) }
   if words.accept("reveal") { return @read_reveal(edit words) }
-  if not @ending.demands.is_empty() { fail words.expected("`reveal`, since the moves are over") }
+  if not @reveals.demands.is_empty() { fail words.expected("`reveal`, since the moves are over") }
   @read_move(edit words)
 }
 

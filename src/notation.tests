@@ -7,7 +7,7 @@ fn outcome(lines: Str) -> Text {
     return if rejection is :bad_line(_, _, reason) { reason } else { rejection.message() }
   }
 
-  plan(trick.routine, trick.ending)
+  plan(trick.routine, trick.reveals)
     .map(demand => {
       "{demand.placement.depth + 1} {demand.card else "any"} {demand.placement.facing.name}"
     })

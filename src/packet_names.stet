@@ -32,7 +32,7 @@ fn Reader.read_pile_list(edit self, edit words: Words) {
   is_after_deck = @listed is none
     and @piles.is_empty()
     and @routine.steps.is_empty()
-    and @ending.demands.is_empty()
+    and @reveals.demands.is_empty()
   if not is_after_deck {
     fail Mistake { message: "piles are listed only once, straight after the deck's size" }
   }

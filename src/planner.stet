@@ -1,8 +1,8 @@
 // Works out the starting order from the reveal.
 import ./cards { name_one_card }
-import ./ending { Demand, Ending, fits }
 import ./hands { Card }
 import ./moves { deck }
+import ./reveals { Demand, Reveals, fits }
 import ./routine { Routine, performed }
 
 // Whether a packet's cards have the demanded card at its depth, facing the demanded way.
@@ -14,14 +14,14 @@ pub spec fn meets(cards: [Card], demand: Demand) -> Bool {
 
 // Returns what the starting deck needs, from the top down, for the routine to end in the reveal.
 // A position that it leaves out is free.
-pub fn plan(routine: Routine, ending: Ending) -> List<Demand> {
-  proved require fits(ending, routine)
+pub fn plan(routine: Routine, reveals: Reveals) -> List<Demand> {
+  proved require fits(reveals, routine)
 
   // The moves end in the reveal for exactly those decks that are stacked as planned. So a free
   // position never matters, and every other position does.
   claim every start: List<Card> {
     if start.size == routine.deck_size {
-      (every demand in result { meets(start, demand) }) == (every demand in ending.demands {
+      (every demand in result { meets(start, demand) }) == (every demand in reveals.demands {
         meets(performed(start, routine.steps, demand.placement.packet), demand)
       })
     }
@@ -40,7 +40,7 @@ pub fn plan(routine: Routine, ending: Ending) -> List<Demand> {
     every j in 0..i { not name_one_card(result[i].card, result[j].card) }
   }
 
-  var stack = ending.demands.map(demand => {
+  var stack = reveals.demands.map(demand => {
     Demand { card: demand.card, placement: routine.trace_back(demand.placement) }
   })
 

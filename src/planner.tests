@@ -7,8 +7,8 @@ fn demand(card: Str, depth: Size, facing: Facing) -> Demand {
 test "the plan lists the revealed cards in their starting order" {
   var routine = Routine.new(5)
   routine.add(Move { packet: deck, action: :cut(4) })
-  var ending = Ending.new()
-  ending.add(demand("AS", 0, :up))
-  ending.add(demand("KH", 1, :down))
-  expect plan(routine, ending) == [demand("KH", 0, :down), demand("AS", 4, :up)]
+  var reveals = Reveals.new()
+  reveals.add(demand("AS", 0, :up))
+  reveals.add(demand("KH", 1, :down))
+  expect plan(routine, reveals) == [demand("KH", 0, :down), demand("AS", 4, :up)]
 }

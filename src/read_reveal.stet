@@ -21,7 +21,7 @@ fn Reader.read_rest(edit self, edit words: Words) {
   source = @read_source_after(edit words, "of")
   facing = read_facing(edit words)
   words.end()
-  @ending.add_rest(@routine, source.packet, facing) catch refusal {
+  @reveals.add_rest(@routine, source.packet, facing) catch refusal {
     fail match refusal {
       RestTaken(_) => Mistake { message: "the rest of {source.title} is already revealed" }
       TooManyCards(_) => too_many_cards()
@@ -63,10 +63,10 @@ fn read_first_depth(edit words: Words) -> Size? {
 
 fn Reader.demand(edit self, source: Named, card: Text?, depth: Size, facing: Facing) {
   placement = Placement { packet: source.packet, depth, facing }
-  @ending.add(Demand { card, placement }) catch refusal {
+  @reveals.add(Demand { card, placement }) catch refusal {
     message = match refusal {
-      Clash(:position_taken) => "position {depth + 1} of {source.title} is already revealed"
-      Clash(:card_taken) => "{card else panic("only a named card can clash")} is already revealed"
+      Repeat(:position_taken) => "position {depth + 1} of {source.title} is already revealed"
+      Repeat(:card_taken) => "{card else panic("only a named card can clash")} is already revealed"
       TooManyCards(_) => fail too_many_cards()
     }
 

@@ -3,11 +3,11 @@
 part proofs/starting_order
 
 import ./cards { name_one_card }
-import ./ending { Demand, is_revealed }
 import ./hands { Card }
 import ./listing { Run, agrees, covers, is_in_order, listing, lists_each_position, page }
 import ./notation { Trick }
 import ./planner { meets, plan }
+import ./reveals { Demand, is_revealed }
 import ./routine { performed }
 
 // Whether a deck has what each line of the listing asks for.
@@ -24,7 +24,7 @@ spec fn is_stacked_as(start: [Card], runs: [Run]) -> Bool {
 }
 
 spec fn ends_in_reveal(start: [Card], trick: Trick) -> Bool {
-  every demand in trick.ending.demands {
+  every demand in trick.reveals.demands {
     meets(performed(start, trick.routine.steps, demand.placement.packet), demand)
   }
 }
@@ -64,7 +64,7 @@ pub fn starting_order(trick: Trick) -> Text {
   claim answers(result, trick)
 
   deck_size = trick.routine.deck_size
-  stack = plan(trick.routine, trick.ending)
+  stack = plan(trick.routine, trick.reveals)
   prove every runs: List<Run> {
     if lists_each_position(runs, deck_size) and (every run in runs { agrees(run, stack) }) {
       is_right(runs, trick)

@@ -10,7 +10,7 @@ pub data Demand { card: Text?, placement: Placement }
 // take 0.7 GB, or 1.7 GB with the longest listing.
 pub const max_revealed = 5_000_000
 
-pub type Ending {
+pub type Reveals {
   pub readonly demands: List<Demand> = [],
   positions: Set<(Packet, Size)> = Set(),
   cards: Set<Text> = Set(),    // Each card's identity, and not its name as it was written.
@@ -44,34 +44,34 @@ pub spec fn is_revealed(demands: [Demand], packet: Int, depth: Int) -> Bool {
 }
 
 // Whether each revealed position lies inside its packet, once the routine's moves are done.
-pub spec fn fits(ending: Ending, routine: Routine) -> Bool {
-  every demand in ending.demands {
+pub spec fn fits(reveals: Reveals, routine: Routine) -> Bool {
+  every demand in reveals.demands {
     demand.placement.depth < routine.size_of(demand.placement.packet)
   }
 }
 
-pub type Clash = position_taken | card_taken
+pub type Repeat = position_taken | card_taken
 pub data RestTaken {}
 pub data TooManyCards {}
 
-pub fn Ending.new() -> Ending { Ending {} }
+pub fn Reveals.new() -> Reveals { Reveals {} }
 
-fn Ending.has_position(self, packet: Packet, depth: Size) -> Bool {
+fn Reveals.has_position(self, packet: Packet, depth: Size) -> Bool {
   @positions.has((packet, depth))
 }
 
 // Adds a demand, unless an earlier one has the same position or names the same card, or there's no
 // room for it.
-pub fn Ending.add(edit self, take demand: Demand) {
-  claim (fails Clash(_)) == any earlier in old @demands { clash(earlier, old demand) }
-  claim if fails { (fails Clash(_)) or @demands.size == max_revealed }
+pub fn Reveals.add(edit self, take demand: Demand) {
+  claim (fails Repeat(_)) == any earlier in old @demands { clash(earlier, old demand) }
+  claim if fails { (fails Repeat(_)) or @demands.size == max_revealed }
   claim @demands == if succeeds { old @demands + [old demand] } else { old @demands }
   claim @rests == old @rests
 
   Placement { packet, depth, .. } = demand.placement
-  if @has_position(packet, depth) { fail Clash.position_taken }
+  if @has_position(packet, depth) { fail Repeat.position_taken }
   card = demand.card.map(name => identity(name))
-  if card is some(known) and @cards.has(known) { fail Clash.card_taken }
+  if card is some(known) and @cards.has(known) { fail Repeat.card_taken }
   if @demands.size == max_revealed { fail TooManyCards {} }
 
   if card is some(known) { @cards.add(known) }
@@ -81,7 +81,7 @@ pub fn Ending.add(edit self, take demand: Demand) {
 
 // Demands a facing of each card in the packet that isn't revealed yet. A packet can have this
 // only once, since a second time would ask for nothing.
-pub fn Ending.add_rest(edit self, routine: Routine, packet: Packet, facing: Facing) {
+pub fn Reveals.add_rest(edit self, routine: Routine, packet: Packet, facing: Facing) {
   // Nothing earlier changes, and the whole packet ends up revealed.
   claim (old @demands).is_prefix_of(@demands)
   claim if succeeds {
