@@ -1,0 +1,44 @@
+fn demand(card: Str?, depth: Size, facing: Facing) -> Demand {
+  Demand { card, placement: Placement { packet: deck, depth, facing } }
+}
+
+// Merges the demands, as if each had a line and a phase of its own. Lines count from 1.
+fn merged(demands: [Demand]) -> List<Demand> {
+  var stack = Stack.new()
+  for at, next in demands {
+    stack.add(next, next.card.map(name => identity(name)), line: at + 1, phase: at)
+  }
+
+  stack.in_order()
+}
+
+test "a card that's demanded again is needed once, under its first name" {
+  demands = [
+    demand(none, 3, :up),
+    demand(`"Red Joker"`, 3, :up),
+    demand(none, 1, :down),
+    demand(`"red  joker"`, 3, :up),
+    demand(none, 3, :up),
+  ]
+
+  expect merged(demands) == [demand(none, 1, :down), demand(`"Red Joker"`, 3, :up)]
+}
+
+test "a clash has the first reason that applies, and the line where that began" {
+  earlier: List<Demand> = [
+    demand(none, 0, :up),
+    demand("AS", 0, :up),
+    demand("AS", 0, :up),
+    demand("KS", 1, :up),
+  ]
+
+  facing = each(Facing.all)
+  expect merged(earlier + [demand("AS", each(1, 2), facing)]) fails :elsewhere(
+    "AS",
+    Placement { depth: 0, facing: :up, .. },
+    2,
+  )
+  expect merged(earlier + [demand("QS", 0, facing)]) fails :other_card("AS", 2)
+  expect merged(earlier + [demand("AS", 0, :down)]) fails :other_facing(1)
+  expect merged(earlier + [demand(none, 0, :down)]) fails :other_facing(1)
+}
