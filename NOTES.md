@@ -21,8 +21,8 @@ None.
 - The cards of `the rest` count toward the 5,000,000 that a trick can reveal.
 - Only the first mistake in a file is reported.
 - A reveal's cards are checked from the top, once its line has been read and fits its packet. A card
-  that breaks its own phase's rules is refused as already revealed, even if it also clashes with an
-  earlier phase. One that clashes is refused for that, even if it's also one card too many.
+  that its own phase has revealed already, or that's one card too many, is refused for that, even if
+  it also clashes with an earlier phase.
 - A clash spells a card as the listing would. It spells a pile as the refused line does, or, to say
   where a card is now, as the move that made that pile did.
 - A line ends with LF or CR LF. One with any other line break inside it, such as a lone CR, is

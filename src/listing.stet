@@ -1,6 +1,6 @@
 // Writes the starting order for the magician to read.
 import ./moves { Facing, Placement, deck }
-import ./reveals { Demand, is_revealed }
+import ./stacking { Demand, is_revealed }
 
 // What a position has to hold. If `name` is none, any card will do.
 pub type Content = free | card(name: Text?, facing: Facing)

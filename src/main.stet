@@ -9,7 +9,7 @@ import system
 import ./notation { read_trick }
 import ./starting_order { answers, starting_order }
 
-// Prints the order to stack a deck in, so that a trick's moves end in its reveal.
+// Prints the order to stack a deck in, so that a trick's moves give each of its reveals.
 data Options {
   file: cli.FileOrDash,  // the trick, in README.md's notation, or - for standard input
 }

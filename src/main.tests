@@ -127,3 +127,40 @@ test "the examples in README.md" with scenarios {
     )
   })
 }
+
+const aces_then_flush: [u8] = embed "../examples/aces-then-flush.trick"
+
+test "the routine of two phases in README.md gets one stack, or is told what clashes"
+    with scenarios {
+  with_tool(() => {
+    write_file("routine.trick", aces_then_flush)
+    expect run_command("routine.trick") == CommandResult {
+      stdout: """
+        Starting order, from the top of the deck:
+            1-3  free (3 cards)
+              4  KS face down
+              5  10S face down
+            6-7  free (2 cards)
+              8  AC face down
+              9  free
+             10  JS face down
+             11  free
+             12  AD face down
+          13-14  free (2 cards)
+             15  QS face down
+             16  AH face down
+          17-19  free (3 cards)
+             20  AS face down
+          21-52  free (32 cards)
+
+        """,
+    }
+
+    expect run_command("-", input: aces_then_flush.utf8_lossy().replace("KS AS", "AS KS"))
+      == failure(
+        1,
+        "line 8, `reveal AS KS QS JS 10S face down of dealer`: "
+          + "AS, from line 5, is now at position 2 of pile dealer",
+      )
+  })
+}

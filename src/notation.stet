@@ -1,14 +1,16 @@
-// Reads a trick from its file, which has the deck's size, perhaps a list of piles, then the moves,
-// and then the reveal. README.md describes the notation.
+// Reads a trick from its file, which has the deck's size, perhaps a list of piles, and then moves
+// and reveals. README.md describes the notation.
 part packet_names, read_moves, read_reveal
 
 import ./cards { card_named }
 import ./gathering { gather, hand }
 import ./moves {
   Action, Deal, Facing, Group, Half, Move, Packet, Placement, Refusal, Shuffle, Transfer, deck,
+  flipped,
 }
-import ./reveals { Demand, Repeat, RestTaken, Reveals, TooManyCards, fits, max_revealed }
+import ./reveals { ClashAt, Repeat, RestTaken, Reveals, TooManyCards, fits, max_revealed }
 import ./routine { Routine }
+import ./stacking { Demand }
 import ./words { Mistake, Words }
 
 pub type Trick { pub readonly routine: Routine, pub readonly reveals: Reveals }
@@ -30,6 +32,7 @@ type Reader {
   routine: Routine,
   reveals: Reveals,
   piles: Map<Text, Packet> = Map(),  // Those that a move has made, by their names in lower case.
+  spellings: List<Text> = [],        // The same piles' names, as those moves wrote them.
   listed: Set<Text>? = none,         // The only names that piles may have, if the trick lists them.
 }
   // The hand is empty between lines, so a gather neither leaves cards behind nor picks up strays.
@@ -61,17 +64,17 @@ pub fn read_trick(text: Str) -> Trick {
 
   var started: Reader? = none
   for index, line in text.trim_prefix("\u{feff}").lines() {
-    read_line(edit started, line) catch Mistake { message } {
+    read_line(edit started, line, index + 1) catch Mistake { message } {
       fail Rejection.bad_line(index + 1, line.trim(), message)
     }
   }
 
   reader = take started else fail Rejection.no_deck
-  if reader.reveals.demands.is_empty() { fail Rejection.no_reveal }
+  if reader.reveals.count == 0 { fail Rejection.no_reveal }
   Trick { routine: reader.routine, reveals: reader.reveals }
 }
 
-fn read_line(edit started: Reader?, line: Str) {
+fn read_line(edit started: Reader?, line: Str, number: Int) {
   proved require if started is some(reader) { fits(reader.reveals, reader.routine) }
   claim if started is some(reader) { fits(reader.reveals, reader.routine) }
   claim if succeeds { nothing_was_refused() }
@@ -79,9 +82,10 @@ fn read_line(edit started: Reader?, line: Str) {
   var words = Words.new(line)
   if words.peek() is none { return }
   if edit started is some(reader) {
-    reader.read_statement(edit words)
+    reader.read_statement(edit words, number)
   } else {
-    started = Reader { routine: Routine.new(read_deck_size(edit words)), reveals: Reveals.new() }
+    size = read_deck_size(edit words)
+    started = Reader { routine: Routine.new(size), reveals: Reveals.new(size) }
   }
 }
 
@@ -97,7 +101,7 @@ fn read_deck_size(edit words: Words) -> Size {
   size
 }
 
-fn Reader.read_statement(edit self, edit words: Words) {
+fn Reader.read_statement(edit self, edit words: Words, line: Int) {
   proved require fits(@reveals, @routine)
   claim fits(@reveals, @routine)
 
@@ -105,8 +109,7 @@ fn Reader.read_statement(edit self, edit words: Words) {
   claim if old @listed is not none { identical(@listed, old @listed) }
 
   if words.accept("piles") { return @read_pile_list(edit words) }
-  if words.accept("reveal") { return @read_reveal(edit words) }
-  if not @reveals.demands.is_empty() { fail words.expected("`reveal`, since the moves are over") }
+  if words.accept("reveal") { return @read_reveal(edit words, line) }
   @read_move(edit words)
 }
 

@@ -1,5 +1,3 @@
-import ./planner { plan }
-
 // Returns the cards to stack, as "POSITION CARD FACING", or the reason why the trick is refused.
 // Semicolons separate the trick's lines.
 fn outcome(lines: Str) -> Text {
@@ -7,7 +5,7 @@ fn outcome(lines: Str) -> Text {
     return if rejection is :bad_line(_, _, reason) { reason } else { rejection.message() }
   }
 
-  plan(trick.routine, trick.reveals)
+  trick.reveals.stack.in_order()
     .map(demand => {
       "{demand.placement.depth + 1} {demand.card else "any"} {demand.placement.facing.name}"
     })
@@ -56,13 +54,12 @@ test "any group of cards can be turned over" {
   expect outcome("deck 9; turn over {group}") == "the deck has only 9 cards"
 }
 
-test "a trick is a deck, then moves, and then a reveal" {
+test "a trick is a deck, and then moves and at least one reveal" {
   expect read_trick("# nothing\n") fails :no_deck
   expect read_trick("deck 9\ncut 1\n") fails :no_reveal
   expect outcome("cut 1") == "expected the deck's size first, as in `deck 52`, but found `cut`"
   expect outcome("deck 0") == "a deck needs at least one card"
-  expect outcome("deck 9; reveal AS face up; cut 1")
-    == "expected `reveal`, since the moves are over, but found `cut`"
+  expect outcome("deck 9; reveal AS face up; cut 1") == "1 AS up"
 }
 
 test "a refusal names its line, counting comments and blank lines" {

@@ -29,10 +29,8 @@ fn Reader.read_pile_list(edit self, edit words: Words) {
   claim identical(self, Reader { ..old self, listed: @listed })
   claim if succeeds { @listed is not none }
 
-  is_after_deck = @listed is none
-    and @piles.is_empty()
-    and @routine.steps.is_empty()
-    and @reveals.demands.is_empty()
+  is_after_deck =
+    @listed is none and @piles.is_empty() and @routine.steps.is_empty() and @reveals.count == 0
   if not is_after_deck {
     fail Mistake { message: "piles are listed only once, straight after the deck's size" }
   }
@@ -66,6 +64,12 @@ fn Reader.the_deck(self) -> Named {
   Named { packet: deck, title: "the deck", size: @routine.size_of(deck) }
 }
 
+// Returns what a message calls a packet that the line itself doesn't name.
+fn Reader.title_of(self, packet: Packet) -> Text {
+  if packet == deck { return @the_deck().title }
+  "pile {@spellings.get(packet - hand - 1) else panic("a card is in the deck or a named pile")}"
+}
+
 // Reads the name of a packet that has been made already, though it may be empty now.
 fn Reader.read_packet(self, edit words: Words) -> Named {
   if words.accept("deck") { return @the_deck() }
@@ -81,9 +85,9 @@ fn Reader.read_destination(edit self, edit words: Words) -> Packet {
   claim @piles.size >= old @piles.size
 
   if not words.is_at("deck") {
-    name = @peek_pile_name(words)
+    name = copy @peek_pile_name(words)
     unused = hand + 1 + @piles.size
-    _ = @piles.get_or_insert(name.lower_ascii(), unused)
+    if @piles.get_or_insert(name.lower_ascii(), unused) == unused { @spellings.push(name) }
   }
 
   @read_packet(edit words).packet

@@ -1,9 +1,9 @@
-// Reads the lines of the reveal.
+// Reads the lines that are reveals.
 part of notation
 
 // reveal CARD... face up|down [at top | at bottom | at POSITION] [of PACKET]
-fn Reader.read_reveal(edit self, edit words: Words) {
-  if words.accept("the") { return @read_rest(edit words) }
+fn Reader.read_reveal(edit self, edit words: Words, line: Int) {
+  if words.accept("the") { return @read_rest(edit words, line) }
   cards = read_cards(edit words)
   facing = read_facing(edit words)
   first_depth = read_first_depth(edit words)
@@ -12,19 +12,20 @@ fn Reader.read_reveal(edit self, edit words: Words) {
 
   above = first_depth else source.bottom(cards.size).above
   if above + cards.size > source.size { fail source.too_few_cards() }
-  for index, card in cards { @demand(source, card, above + index, facing) }
+  for index, card in cards { @demand(source, card, above + index, facing, line) }
 }
 
 // reveal the rest [of PACKET] face up|down
-fn Reader.read_rest(edit self, edit words: Words) {
+fn Reader.read_rest(edit self, edit words: Words, line: Int) {
   words.keyword("rest")
   source = @read_source_after(edit words, "of")
   facing = read_facing(edit words)
   words.end()
-  @reveals.add_rest(@routine, source.packet, facing) catch refusal {
+  @reveals.add_rest(@routine, source.packet, facing, line) catch refusal {
     fail match refusal {
       RestTaken(_) => Mistake { message: "the rest of {source.title} is already revealed" }
       TooManyCards(_) => too_many_cards()
+      ClashAt(found) => Mistake { message: @describe(found, source) }
     }
   }
 }
@@ -61,18 +62,34 @@ fn read_first_depth(edit words: Words) -> Size? {
   read_depth(edit words, "`top`, `bottom` or a position")
 }
 
-fn Reader.demand(edit self, source: Named, card: Text?, depth: Size, facing: Facing) {
+fn Reader.demand(edit self, source: Named, card: Text?, depth: Size, facing: Facing, line: Int) {
   placement = Placement { packet: source.packet, depth, facing }
-  @reveals.add(Demand { card, placement }) catch refusal {
+  @reveals.add(@routine, Demand { card, placement }, line) catch refusal {
     message = match refusal {
-      Repeat(:position_taken) => "position {depth + 1} of {source.title} is already revealed"
+      Repeat(:position_taken) => "{place(depth, source.title)} is already revealed"
       Repeat(:card_taken) => "{card else panic("only a named card can clash")} is already revealed"
       TooManyCards(_) => fail too_many_cards()
+      ClashAt(found) => @describe(found, source)
     }
 
     fail Mistake { message }
   }
 }
+
+// Says how the cards really lie at the refused line, which reveals cards of `source`.
+fn Reader.describe(self, found: ClashAt, source: Named) -> Text {
+  here = place(found.placement.depth, source.title)
+  match found.clash {
+    :elsewhere(card, origin, line) => {
+      now = @routine.follow(origin)
+      "{card}, from line {line}, is now at {place(now.depth, @title_of(now.packet))}"
+    }
+    :other_card(card, line) => "{here} holds {card}, from line {line}"
+    :other_facing(line) => "{here} is face {flipped(found.placement.facing).name}, from line {line}"
+  }
+}
+
+fn place(depth: Size, title: Str) -> Text { "position {depth + 1} of {title}" }
 
 fn too_many_cards() -> Mistake {
   Mistake { message: "a trick can reveal at most {max_revealed.with_noun("card")}" }

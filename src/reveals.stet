@@ -1,123 +1,118 @@
-// The reveal: how the magician wants the cards to lie when the last move is done.
+// The reveals: how the magician wants the cards to lie in each phase of the routine.
+//
+// A phase is known by its moment, which is how many of the routine's steps come before it. Each
+// card is traced back to the starting deck as soon as it's revealed, so that a clash is found at
+// its own line.
 import ./cards { identity, name_one_card }
+import ./hands { Card }
 import ./moves { Facing, Packet, Placement }
-import ./routine { Routine }
+import ./routine { Routine, Step, performed }
+import ./stacking { Clash, Demand, Stack, has_twice, lies_within, meets, satisfies }
 
-// A card that has to lie a certain way. If `card` is none, any card will do.
-pub data Demand { card: Text?, placement: Placement }
+// A demand on the table as it is at one moment.
+pub data Sight { moment: Size, demand: Demand }
 
 // Each revealed card is kept in memory, and one short line can reveal all of a vast deck. This many
 // take 0.7 GB, or 1.7 GB with the longest listing.
 pub const max_revealed = 5_000_000
 
 pub type Reveals {
-  pub readonly demands: List<Demand> = [],
+  pub readonly stack: Stack = Stack.new(),
+  pub readonly count: Size = 0,
+
+  // The latest phase. `positions` leaves out those that `the rest` covers.
+  moment: Size = 0,
   positions: Set<(Packet, Size)> = Set(),
-  cards: Set<Text> = Set(),    // Each card's identity, and not its name as it was written.
   rests: Set<Packet> = Set(),  // The packets that have had `the rest`, even if no card was left.
-}
-  claim @demands.size <= max_revealed
-  // The two sets hold just what the demands have, so that a clash is quick to find.
-  claim every demand in @demands {
-    @positions.has((demand.placement.packet, demand.placement.depth))
-  }
-  claim every position in @positions { is_revealed(@demands, position.0, position.1) }
-  claim every demand in @demands {
-    if demand.card is some(name) { @cards.has(identity(name)) }
-  }
-  claim every card in @cards {
-    any demand in @demands { demand.card is some(name) and identity(name) == card }
-  }
-  claim every i in 0..@demands.size {
-    every j in 0..i { not clash(@demands[i], @demands[j]) }
-  }
 
-pub spec fn clash(a: Demand, b: Demand) -> Bool {
-  (a.placement.packet == b.placement.packet and a.placement.depth == b.placement.depth)
-    or name_one_card(a.card, b.card)
+  // All that has been revealed, and the routine as far as the latest phase.
+  pub readonly sights: ProofOnly<List<Sight>> = proof_only([]),
+  deck_size: Size,
+  steps: ProofOnly<List<Step>> = proof_only([]),
 }
+  claim @count == @sights.size and @count <= max_revealed
+  claim @moment == @steps.size and every sight in @sights { sight.moment <= @moment }
+  // The stack asks for exactly those decks that give every reveal.
+  claim every start: List<Card> {
+    if start.size == @deck_size {
+      satisfies(start, @stack) == gives_all(start, @steps, @sights)
+    }
+  }
+  claim lies_within(@stack, @deck_size)
 
-pub spec fn is_revealed(demands: [Demand], packet: Int, depth: Int) -> Bool {
-  any demand in demands {
-    demand.placement.packet == packet and demand.placement.depth == depth
+// Whether the steps, done to the deck `start`, give each sight at its moment.
+pub spec fn gives_all(start: [Card], steps: [Step], sights: [Sight]) -> Bool {
+  every sight in sights {
+    sight.moment <= steps.size
+      and meets(
+        performed(start, steps[..sight.moment], sight.demand.placement.packet),
+        sight.demand,
+      )
   }
 }
 
-// Whether each revealed position lies inside its packet, once the routine's moves are done.
+// Whether the reveals were made as this routine was built up.
 pub spec fn fits(reveals: Reveals, routine: Routine) -> Bool {
-  every demand in reveals.demands {
-    demand.placement.depth < routine.size_of(demand.placement.packet)
-  }
+  reveals.deck_size == routine.deck_size and reveals.steps.is_prefix_of(routine.steps)
 }
 
 pub type Repeat = position_taken | card_taken
 pub data RestTaken {}
 pub data TooManyCards {}
 
-pub fn Reveals.new() -> Reveals { Reveals {} }
+// A clash with an earlier phase, and the revealed card that it was found at.
+pub data ClashAt { placement: Placement, clash: Clash }
 
-fn Reveals.has_position(self, packet: Packet, depth: Size) -> Bool {
-  @positions.has((packet, depth))
+pub fn Reveals.new(deck_size: Size) -> Reveals { Reveals { deck_size } }
+
+// Starts a new phase if the routine has had a move since the last reveal.
+fn Reveals.catch_up(edit self, routine: Routine) {
+  if @moment == routine.steps.size { return }
+  @moment = routine.steps.size
+  @steps = proof_only(routine.steps)
+  @positions = Set()
+  @rests = Set()
 }
 
-// Adds a demand, unless an earlier one has the same position or names the same card, or there's no
-// room for it.
-pub fn Reveals.add(edit self, take demand: Demand) {
-  claim (fails Repeat(_)) == any earlier in old @demands { clash(earlier, old demand) }
-  claim if fails { (fails Repeat(_)) or @demands.size == max_revealed }
-  claim @demands == if succeeds { old @demands + [old demand] } else { old @demands }
-  claim @rests == old @rests
-
+// Adds a demand on the table as the routine has left it, unless this phase has its position or its
+// card already, or there's no room for it, or it clashes with an earlier phase.
+pub fn Reveals.add(edit self, routine: Routine, take demand: Demand, line: Int) {
+  @catch_up(routine)
   Placement { packet, depth, .. } = demand.placement
-  if @has_position(packet, depth) { fail Repeat.position_taken }
-  card = demand.card.map(name => identity(name))
-  if card is some(known) and @cards.has(known) { fail Repeat.card_taken }
-  if @demands.size == max_revealed { fail TooManyCards {} }
-
-  if card is some(known) { @cards.add(known) }
+  if @rests.has(packet) or @positions.has((packet, depth)) { fail Repeat.position_taken }
+  known_as = demand.card.map(name => identity(name))
+  if known_as is some(card) and @stack.last_named(card) == @moment { fail Repeat.card_taken }
+  @merge(routine, demand, known_as, line)
   @positions.add((packet, depth))
-  @demands.push(demand)
 }
 
-// Demands a facing of each card in the packet that isn't revealed yet. A packet can have this
-// only once, since a second time would ask for nothing.
-pub fn Reveals.add_rest(edit self, routine: Routine, packet: Packet, facing: Facing) {
-  // Nothing earlier changes, and the whole packet ends up revealed.
-  claim (old @demands).is_prefix_of(@demands)
-  claim if succeeds {
-    every depth in 0..routine.size_of(packet) { is_revealed(@demands, packet, depth) }
-  }
-
-  // It's refused as a repeat exactly when it has been done to this packet before.
-  claim (fails RestTaken) == (old @rests).has(packet)
-  claim every other: Packet {
-    @rests.has(other) == ((old @rests).has(other) or (succeeds and other == packet))
-  }
-
-  // Otherwise it fails only if the packet alone is too large, or there's no room for one of its
-  // cards.
-  claim if fails and not (fails RestTaken) and routine.size_of(packet) <= max_revealed {
-    @demands.size == max_revealed
-      and any depth in 0..routine.size_of(packet) { not is_revealed(@demands, packet, depth) }
-  }
-
-  // What's added asks for only the facing, of only that packet's cards. Since demands never clash,
-  // it leaves out those that were revealed already.
-  claim every demand in @demands[(old @demands).size..] {
-    demand.card is none
-      and demand.placement.facing == facing
-      and demand.placement.packet == packet
-      and demand.placement.depth < routine.size_of(packet)
-  }
-
+// Demands a facing of each card in the packet that this phase hasn't revealed yet. A packet can
+// have this only once in a phase, since a second time would ask for nothing.
+pub fn Reveals.add_rest(edit self, routine: Routine, packet: Packet, facing: Facing, line: Int) {
+  @catch_up(routine)
   if @rests.has(packet) { fail RestTaken {} }
   if routine.size_of(packet) > max_revealed { fail TooManyCards {} }
+  @rests.add(packet)
   for depth in 0..routine.size_of(packet) {
-    if @has_position(packet, depth) { continue }
-    if @demands.size == max_revealed { fail TooManyCards {} }
-    @positions.add((packet, depth))
-    @demands.push(Demand { card: none, placement: Placement { packet, depth, facing } })
+    if @positions.has((packet, depth)) { continue }
+    @merge(
+      routine,
+      Demand { card: none, placement: Placement { packet, depth, facing } },
+      none,
+      line,
+    )
+  }
+}
+
+fn Reveals.merge(edit self, routine: Routine, take demand: Demand, known_as: Text?, line: Int) {
+  if @count == max_revealed { fail TooManyCards {} }
+  placement = demand.placement
+  spec sight = Sight { moment: @moment, demand }
+  origin = routine.trace_back(placement)
+  @stack.add(Demand { card: demand.card, placement: origin }, known_as, line, @moment) catch clash {
+    fail ClashAt { placement, clash }
   }
 
-  @rests.add(packet)
+  @sights = proof_only(@sights + [sight])
+  @count += 1
 }

@@ -2,7 +2,15 @@
 import ./cards { identity, name_one_card }
 import ./hands { Card }
 import ./moves { Facing, Placement, deck }
-import ./reveals { Demand }
+
+// A card that has to lie a certain way. If `card` is none, any card will do.
+pub data Demand { card: Text?, placement: Placement }
+
+pub spec fn is_revealed(demands: [Demand], packet: Int, depth: Int) -> Bool {
+  any demand in demands {
+    demand.placement.packet == packet and demand.placement.depth == depth
+  }
+}
 
 // What one position needs. `line` is the first that revealed its card, by name or not.
 data Need { card: Text?, facing: Facing, line: Int }

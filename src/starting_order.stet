@@ -6,9 +6,8 @@ import ./cards { name_one_card }
 import ./hands { Card }
 import ./listing { Run, agrees, covers, is_in_order, listing, lists_each_position, page }
 import ./notation { Trick }
-import ./planner { meets, plan }
-import ./reveals { Demand, is_revealed }
-import ./routine { performed }
+import ./reveals { gives_all }
+import ./stacking { Demand, is_revealed, meets }
 
 // Whether a deck has what each line of the listing asks for.
 spec fn is_stacked_as(start: [Card], runs: [Run]) -> Bool {
@@ -16,17 +15,15 @@ spec fn is_stacked_as(start: [Card], runs: [Run]) -> Bool {
     if run.content is :card(name, facing) {
       every depth, card in start {
         if covers(run, depth) {
-          card.is_face_up == (facing == :up) and (name is none or name == card.name)
+          card.is_face_up == (facing == :up) and (name is none or name_one_card(name, card.name))
         }
       }
     }
   }
 }
 
-spec fn ends_in_reveal(start: [Card], trick: Trick) -> Bool {
-  every demand in trick.reveals.demands {
-    meets(performed(start, trick.routine.steps, demand.placement.packet), demand)
-  }
+spec fn gives_every_reveal(start: [Card], trick: Trick) -> Bool {
+  gives_all(start, trick.routine.steps, trick.reveals.sights)
 }
 
 // Whether each card that's named has only one line, in any of its spellings, and that line has only
@@ -47,7 +44,7 @@ spec fn is_right(runs: [Run], trick: Trick) -> Bool {
     and names_each_card_once(runs)
     and every start: List<Card> {
       if start.size == trick.routine.deck_size {
-        is_stacked_as(start, runs) == ends_in_reveal(start, trick)
+        is_stacked_as(start, runs) == gives_every_reveal(start, trick)
       }
     }
 }
@@ -64,7 +61,7 @@ pub fn starting_order(trick: Trick) -> Text {
   claim answers(result, trick)
 
   deck_size = trick.routine.deck_size
-  stack = plan(trick.routine, trick.reveals)
+  stack = trick.reveals.stack.in_order()
   prove every runs: List<Run> {
     if lists_each_position(runs, deck_size) and (every run in runs { agrees(run, stack) }) {
       is_right(runs, trick)
@@ -72,7 +69,9 @@ pub fn starting_order(trick: Trick) -> Text {
   } by {
     runs_repeat_no_card(runs, stack, deck_size)
     prove every start: List<Card> {
-      if start.size == deck_size { is_stacked_as(start, runs) == ends_in_reveal(start, trick) }
+      if start.size == deck_size {
+        is_stacked_as(start, runs) == gives_every_reveal(start, trick)
+      }
     } by {
       runs_ask_what_the_stack_does(runs, stack, start)
     }

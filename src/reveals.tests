@@ -1,4 +1,4 @@
-import ./moves { Facing, Move, Placement, deck }
+import ./moves { Move, deck }
 
 fn demand(card: Str, depth: Size, facing: Facing) -> Demand {
   Demand { card, placement: Placement { packet: deck, depth, facing } }
@@ -7,8 +7,8 @@ fn demand(card: Str, depth: Size, facing: Facing) -> Demand {
 test "the plan lists the revealed cards in their starting order" {
   var routine = Routine.new(5)
   routine.add(Move { packet: deck, action: :cut(4) })
-  var reveals = Reveals.new()
-  reveals.add(demand("AS", 0, :up))
-  reveals.add(demand("KH", 1, :down))
-  expect plan(routine, reveals) == [demand("KH", 0, :down), demand("AS", 4, :up)]
+  var reveals = Reveals.new(5)
+  reveals.add(routine, demand("AS", 0, :up), line: 3)
+  reveals.add(routine, demand("KH", 1, :down), line: 4)
+  expect reveals.stack.in_order() == [demand("KH", 0, :down), demand("AS", 4, :up)]
 }
