@@ -2,7 +2,7 @@
 // printed deck.
 import ./mat { Amount, Card, Gesture, Mat, Pile, Side, Span }
 import ./notation { read_trick }
-import ./showing { Name, Place, Reveal, Sight, Suit }
+import ./showing { Memory, Name, Place, Reveal, Sight, Suit }
 import ./spelling { Style, facing }
 import ./starting_order { starting_order }
 
@@ -25,7 +25,13 @@ fn entries(printed: Str) -> List<Text> {
 fn entry(name: Str, is_up: Bool) -> Text { "{name} {facing(is_up)}" }
 
 // A trick that's written down as the hands perform it.
-type Rehearsal { mat: Mat, text: Text, reveals: List<Reveal> = [], shown: List<Sight> = [] }
+type Rehearsal {
+  mat: Mat,
+  text: Text,
+  reveals: List<Reveal> = [],   // in this phase
+  shown: List<Sight> = [],      // in this phase
+  memories: List<Memory> = [],  // from every phase
+}
 
 fn Rehearsal.new(start: [Card]) -> Rehearsal {
   Rehearsal { mat: Mat(start), text: "deck {start.size}\n" }
@@ -37,14 +43,27 @@ fn Rehearsal.attempt(edit self, gesture: Gesture, style: Style) {
   var tried = copy @mat
   tried.perform(gesture) catch _ { return @expect_refusal(line) }
   @mat = tried
+  @reveals.clear()
+  @shown.clear()
   @text.add("{line}\n")
 }
 
-// The same, for a line of the reveal.
+// The same, for a reveal. One that clashes has to be refused for the right reason.
 fn Rehearsal.attempt_reveal(edit self, shown: Reveal, style: Style) {
   line = style.reveal_line(shown, @mat)
   if shown.repeats_a_rest(@reveals) { return @expect_refusal(line) }
-  @shown = shown.added_to(@shown, @mat) catch _ { return @expect_refusal(line) }
+  all = shown.added_to(@shown, @mat) catch _ { return @expect_refusal(line) }
+  added = all[@shown.size..]
+  if added.filter_map(sight => sight.clash(@memories, @mat)).first() is some(reason) {
+    @expect_refusal(line)
+    expect printed_deck(@text + line) fails :bad_line(_, _, given)
+      and given.equals_no_case_ascii(reason)  // A style may write a pile in capitals.
+    return
+  }
+
+  number = @text.lines().size + 1
+  @memories.extend(added.map(sight => sight.remembered(@mat, number)))
+  @shown = all
   @reveals.push(shown)
   @text.add("{line}\n")
 }
@@ -59,7 +78,13 @@ fn Rehearsal.expect_refusal(self, line: Str) {
 // Reveals some of the starting cards, wherever they've ended up. So the printed deck has to show
 // just those cards, each as it lay at the start.
 fn Rehearsal.expect_start(self, start: [Card], shown: [Card]) {
-  var text = copy @text
+  expect entries(printed_deck(@text + @reveals_of(shown)))
+    == start.map(card => if shown.has(card) { entry(card.name, card.is_up) } else { "free" })
+}
+
+// Returns the lines that reveal some of the starting cards, just as they lie now.
+fn Rehearsal.reveals_of(self, shown: [Card]) -> Text {
+  var text = ""
   for pile, cards in @mat.piles {
     for index, card in cards {
       if shown.any(each => each.name == card.name) {
@@ -68,8 +93,7 @@ fn Rehearsal.expect_start(self, start: [Card], shown: [Card]) {
     }
   }
 
-  expect entries(printed_deck(text))
-    == start.map(card => if shown.has(card) { entry(card.name, card.is_up) } else { "free" })
+  text
 }
 
 // This is enough for two packs and their jokers.
@@ -195,14 +219,14 @@ test "each form of each move, under each list of piles" {
 // every other position has to be free.
 fn Rehearsal.expect_shown(self, start: [Card]) {
   var expected = start.map(_ => copy "free")
-  for shown in @shown {
-    card = @mat.piles[shown.pile][shown.index]
-    origin = start.find_where(each => each.name == card.name) else panic("a card appeared")
-    was_turned = card.is_up
-    expected[origin] = entry(shown.name.printed(), shown.is_up != was_turned)
+  for seen in @memories {
+    origin = start.find_where(each => each.name == seen.tag) else panic("a card appeared")
+    if expected[origin] == "free" or seen.name != :any_card {
+      expected[origin] = entry(seen.name.printed(), seen.began_up)
+    }
   }
 
-  if @shown.is_empty() {
+  if @memories.is_empty() {
     expect printed_deck(@text) fails :no_reveal
   } else {
     expect entries(printed_deck(@text)) == expected
@@ -283,6 +307,69 @@ test "a whole pack is revealed, in a deck of a thousand cards" {
   rehearsal.expect_shown(start)
 }
 
+type Line = move(Gesture) | show(Reveal)
+type SmallSize = Int where 6 <= it <= 12
+
+// The deck is small, so that the phases often show the same cards.
+test "reveals between moves are merged, or refused with the reason for the clash" (
+  size: SmallSize,
+  lines: List<(Line, Style)>,
+) {
+  start = numbered_cards(size)
+  var rehearsal = Rehearsal.with_piles(start)
+  rehearsal.attempt_reveal(:row(:a, [:quoted(0), :any_card, :quoted(1)], true, :top), Style {})
+  for (line, style) in lines {
+    match line {
+      :move(gesture) => rehearsal.attempt(gesture, style)
+      :show(shown) => rehearsal.attempt_reveal(shown, style)
+    }
+  }
+
+  rehearsal.expect_shown(start)
+}
+
+test "each form of each move between two phases, with each reason for a clash" {
+  start = numbered_cards(each(8, 9))
+  var first = Rehearsal.with_piles(start)
+  first.attempt_reveal(:row(:deck, [:quoted(0), :any_card, :quoted(1)], true, :top), Style {})
+  first.attempt_reveal(:row(:a, [:quoted(2), :quoted(3)], false, :at(:exactly(2))), Style {})
+  first.attempt_reveal(:rest(:a, true), Style {})
+  for gesture in every_gesture(each(Pile.deck, :a)) {
+    for pile in Pile.all {
+      var rehearsal = copy first
+      rehearsal.attempt(gesture, Style {})
+      for number in 0..=4 {
+        rehearsal.attempt_reveal(:row(pile, [:quoted(number)], true, :top), Style {})
+      }
+
+      rehearsal.attempt_reveal(:rest(pile, false), Style {})
+      rehearsal.expect_shown(start)
+    }
+  }
+}
+
+// This doesn't use the rules for clashes. The reveals are what one real deck shows.
+test "reveals that a real deck gives are never refused, and that deck is printed" (
+  size: DeckSize,
+  phases: List<(Gesture, Style, [u8; 4])>,
+  is_up: [Bool; 120],
+) {
+  start = List.filled_by(size, index => Card { name: "\"{index}\"", is_up: is_up[index] })
+  var rehearsal = Rehearsal(start), shown: List<Card> = [start[0]]
+  rehearsal.text.add(rehearsal.reveals_of(shown))
+  for (gesture, style, picks) in phases {
+    length = rehearsal.text.size
+    rehearsal.attempt(gesture, style)
+    if rehearsal.text.size == length { rehearsal.text.add("gather deck\n") }  // Ends the phase.
+    cards = picks.map(pick => start[Int(pick) % size])
+    rehearsal.text.add(rehearsal.reveals_of(cards))
+    shown.extend(cards)
+  }
+
+  rehearsal.text.add("gather deck\n")
+  rehearsal.expect_start(start, shown)
+}
+
 const every_form = """
   deck 21  # a comment
   cut 4
@@ -295,6 +382,9 @@ const every_form = """
   gather B deck D
   reveal AS any "joker" face up at bottom of C
   reveal the rest face down
+  cut 1 of C
+  reveal AS face up at 1 of C
+  turn over
   """
 
 // Changes one byte of a valid trick, or cuts the trick short there.

@@ -30,7 +30,7 @@ pub fn Reveal.repeats_a_rest(self, earlier: [Reveal]) -> Bool {
   self is :rest(pile, _) and earlier.any(line => line is :rest(other, _) and other == pile)
 }
 
-// Returns all that's shown once one more line is added.
+// Returns all that a phase shows once one more line is added.
 pub fn Reveal.added_to(self, earlier: [Sight], mat: Mat) -> List<Sight> {
   var all = copy earlier
   match self {
@@ -64,4 +64,46 @@ pub fn Reveal.added_to(self, earlier: [Sight], mat: Mat) -> List<Sight> {
 
 fn has_position(all: [Sight], pile: Pile, index: Int) -> Bool {
   all.any(shown => shown.pile == pile and shown.index == index)
+}
+
+// A card that a line has shown, in any phase. Every card on the mat began face down, and is told
+// apart by its `tag`. `began_up` is how this line needs it to begin instead.
+pub data Memory { tag: Text, name: Name, began_up: Bool, line: Int }
+
+pub fn Sight.remembered(self, mat: Mat, line: Int) -> Memory {
+  card = mat.piles[@pile][@index]
+  Memory { tag: card.name, name: @name, began_up: @is_up != card.is_up, line }
+}
+
+// Returns why this can't be shown after those, or none if it can.
+pub fn Sight.clash(self, memories: [Memory], mat: Mat) -> Text? {
+  card = mat.piles[@pile][@index]
+  here = position(@pile, @index)
+  if @name != :any_card {
+    if memories.first_where(seen => seen.name == @name) is some(seen) and seen.tag != card.name {
+      return "{@name.printed()}, from line {seen.line}, is now at {whereabouts(seen.tag, mat)}"
+    }
+
+    named = memories.first_where(seen => seen.tag == card.name and seen.name != :any_card)
+    if named is some(seen) and seen.name != @name {
+      return "{here} holds {seen.name.printed()}, from line {seen.line}"
+    }
+  }
+
+  first = try memories.first_where(seen => seen.tag == card.name)
+  is_up = first.began_up != card.is_up
+  if is_up == @is_up { return none }
+  "{here} is face {if is_up { "up" } else { "down" }}, from line {first.line}"
+}
+
+fn whereabouts(tag: Str, mat: Mat) -> Text {
+  for pile, cards in mat.piles {
+    if cards.find_where(card => card.name == tag) is some(index) { return position(pile, index) }
+  }
+
+  panic("a card vanished")
+}
+
+fn position(pile: Pile, index: Int) -> Text {
+  "position {index + 1} of {if pile == :deck { "the deck" } else { "pile {pile}" }}"
 }
