@@ -23,8 +23,8 @@ None.
 - A reveal's cards are checked from the top, once its line has been read and fits its packet. A card
   that its own phase has revealed already, or that's one card too many, is refused for that, even if
   it also clashes with an earlier phase.
-- A clash spells a card as the listing would. It spells a pile as the refused line does, or, to say
-  where a card is now, as the move that made that pile did.
+- A clash spells a card as the listing would. It spells a pile as the refused line does, or, if
+  that line doesn't name it, as the move that made it did.
 - A line ends with LF or CR LF. One with any other line break inside it, such as a lone CR, is
   refused, even if that's in a comment.
 - A move or a reveal that works on an empty packet is refused, since it's nearly always a slip. An

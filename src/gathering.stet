@@ -18,6 +18,8 @@ pub fn gather(edit routine: Routine, piles: [Packet], onto: Packet) {
 
   claim succeeds == hands.are_different(piles)
   claim if fails { routine.steps == old routine.steps }
+  claim if succeeds { routine.steps.size > old routine.steps.size }
+  claim (old routine.steps).is_prefix_of(routine.steps)
   claim routine.size_of(hand) == 0 and routine.deck_size == old routine.deck_size
   claim every packet: Packet {
     if packet != onto { routine.size_of(packet) <= (old routine).size_of(packet) }
@@ -48,6 +50,7 @@ pub fn gather(edit routine: Routine, piles: [Packet], onto: Packet) {
   // The last pile is picked up first, so that the first ends up on top.
   for at, pile in reverse piles {
     invariant routine.deck_size == old routine.deck_size
+    invariant (old routine.steps).is_prefix_of(routine.steps)
     invariant every packet: Packet {
       if packet != hand { routine.size_of(packet) <= (old routine).size_of(packet) }
     }
@@ -76,6 +79,8 @@ pub fn gather(edit routine: Routine, piles: [Packet], onto: Packet) {
 fn lift_all(edit routine: Routine, from: Packet, onto: Packet) {
   proved require from != onto
   claim succeeds
+  claim (old routine.steps).is_prefix_of(routine.steps)
+    and routine.steps.size > old routine.steps.size
   claim routine.size_of(from) == 0 and routine.deck_size == old routine.deck_size
   claim every packet: Packet {
     if packet != onto { routine.size_of(packet) <= (old routine).size_of(packet) }

@@ -214,6 +214,16 @@ pub fn Move.redo(self, size: Size, before: Placement) -> Placement {
     before.depth + cards_received(self, before.packet) < 1 << 56
   }
 
+  claim if result.packet == @packet {
+    result.depth < size - cards_given(self)
+  } else if result.packet == before.packet {
+    result.depth == before.depth + cards_received(self, before.packet)
+  } else {
+    result.depth < cards_received(self, result.packet)
+  }
+
+  claim @undo(size, result) == before
+
   match @action {
     :deal(deal) => deal.redo(@packet, before)
     :lift(lift) => redo_lift(lift, @packet, before)

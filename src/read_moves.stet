@@ -4,6 +4,10 @@ part of notation
 fn Reader.read_move(edit self, edit words: Words) {
   claim if succeeds { nothing_was_refused() }
 
+  // Any move ends the phase, and leaves what came before it as it was.
+  claim if succeeds { @routine.steps.size > old @routine.steps.size }
+  claim (old @routine.steps).is_prefix_of(@routine.steps)
+
   if words.accept("cut") { return @read_cut(edit words) }
   if words.accept("turn") { return @read_turn(edit words) }
   if words.accept("shuffle") { return @read_shuffle(edit words) }

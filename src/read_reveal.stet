@@ -3,6 +3,8 @@ part of notation
 
 // reveal CARD... face up|down [at top | at bottom | at POSITION] [of PACKET]
 fn Reader.read_reveal(edit self, edit words: Words, line: Int) {
+  proved require fits(@reveals, @routine)
+
   if words.accept("the") { return @read_rest(edit words, line) }
   cards = read_cards(edit words)
   facing = read_facing(edit words)
@@ -17,6 +19,8 @@ fn Reader.read_reveal(edit self, edit words: Words, line: Int) {
 
 // reveal the rest [of PACKET] face up|down
 fn Reader.read_rest(edit self, edit words: Words, line: Int) {
+  proved require fits(@reveals, @routine)
+
   words.keyword("rest")
   source = @read_source_after(edit words, "of")
   facing = read_facing(edit words)
@@ -63,6 +67,8 @@ fn read_first_depth(edit words: Words) -> Size? {
 }
 
 fn Reader.demand(edit self, source: Named, card: Text?, depth: Size, facing: Facing, line: Int) {
+  proved require fits(@reveals, @routine), depth < @routine.size_of(source.packet)
+
   placement = Placement { packet: source.packet, depth, facing }
   @reveals.add(@routine, Demand { card, placement }, line) catch refusal {
     message = match refusal {
@@ -78,14 +84,12 @@ fn Reader.demand(edit self, source: Named, card: Text?, depth: Size, facing: Fac
 
 // Says how the cards really lie at the refused line, which reveals cards of `source`.
 fn Reader.describe(self, found: ClashAt, source: Named) -> Text {
-  here = place(found.placement.depth, source.title)
+  Placement { packet, depth, facing } = found.placement
+  here = place(depth, if packet == source.packet { source.title } else { @title_of(packet) })
   match found.clash {
-    :elsewhere(card, origin, line) => {
-      now = @routine.follow(origin)
-      "{card}, from line {line}, is now at {place(now.depth, @title_of(now.packet))}"
-    }
+    :elsewhere(card, _, line) => "{card}, from line {line}, is now at {here}"
     :other_card(card, line) => "{here} holds {card}, from line {line}"
-    :other_facing(line) => "{here} is face {flipped(found.placement.facing).name}, from line {line}"
+    :other_facing(line) => "{here} is face {flipped(facing).name}, from line {line}"
   }
 }
 

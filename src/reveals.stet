@@ -39,6 +39,48 @@ pub type Reveals {
     }
   }
   claim lies_within(@stack, @deck_size)
+  // No phase shows a position or a card twice.
+  claim every i in 0..@sights.size {
+    every j in 0..i { not repeats(@sights[i], @sights[j]) }
+  }
+  // The sets and the stack hold just what the latest phase has, so that a repeat is quick to find.
+  claim every sight in @sights {
+    Placement { packet, depth, .. } = sight.demand.placement
+    if sight.moment == @moment { @positions.has((packet, depth)) or @rests.has(packet) }
+  }
+  claim every position in @positions { is_shown(@sights, @moment, position.0, position.1) }
+  claim every sight in @sights {
+    if sight.moment == @moment and sight.demand.card is some(name) {
+      @stack.last_named(identity(name)) == @moment
+    }
+  }
+  claim every card: Text {
+    if @stack.last_named(card) is some(moment) {
+      any sight in @sights {
+        sight.moment == moment and sight.demand.card is some(name) and identity(name) == card
+      }
+    }
+  }
+
+// Whether two sights are in one phase, and have the same position or name the same card.
+pub spec fn repeats(a: Sight, b: Sight) -> Bool {
+  a.moment == b.moment
+    and (is_at(b, a.demand.placement.packet, a.demand.placement.depth)
+      or name_one_card(a.demand.card, b.demand.card))
+}
+
+spec fn is_at(sight: Sight, packet: Int, depth: Int) -> Bool {
+  sight.demand.placement.packet == packet and sight.demand.placement.depth == depth
+}
+
+pub spec fn is_shown(sights: [Sight], moment: Int, packet: Int, depth: Int) -> Bool {
+  any sight in sights { sight.moment == moment and is_at(sight, packet, depth) }
+}
+
+// Whether a packet has had `the rest` since the routine's last move.
+pub spec fn had_rest(reveals: Reveals, routine: Routine, packet: Packet) -> Bool {
+  reveals.moment == routine.steps.size and reveals.rests.has(packet)
+}
 
 // Whether the steps, done to the deck `start`, give each sight at its moment.
 pub spec fn gives_all(start: [Card], steps: [Step], sights: [Sight]) -> Bool {
@@ -56,18 +98,48 @@ pub spec fn fits(reveals: Reveals, routine: Routine) -> Bool {
   reveals.deck_size == routine.deck_size and reveals.steps.is_prefix_of(routine.steps)
 }
 
+// A later move changes nothing that was shown before it.
+pub proof fn later_moves_change_nothing(
+  start: [Card],
+  steps: [Step],
+  all: [Step],
+  sights: [Sight],
+) {
+  require steps.is_prefix_of(all), every sight in sights { sight.moment <= steps.size }
+  claim gives_all(start, all, sights) == gives_all(start, steps, sights)
+
+  prove every sight in sights { all[..sight.moment] == steps[..sight.moment] }
+}
+
+pub proof fn stack_gives_all(reveals: Reveals, routine: Routine, start: [Card]) {
+  require fits(reveals, routine), start.size == routine.deck_size
+  claim satisfies(start, reveals.stack) == gives_all(start, routine.steps, reveals.sights)
+
+  later_moves_change_nothing(start, reveals.steps, routine.steps, reveals.sights)
+}
+
 pub type Repeat = position_taken | card_taken
 pub data RestTaken {}
 pub data TooManyCards {}
 
-// A clash with an earlier phase, and the revealed card that it was found at.
+// A clash with an earlier phase. If the named card is elsewhere, `placement` is how that lies now.
+// Otherwise it's the one that was asked for.
 pub data ClashAt { placement: Placement, clash: Clash }
 
 pub fn Reveals.new(deck_size: Size) -> Reveals { Reveals { deck_size } }
 
 // Starts a new phase if the routine has had a move since the last reveal.
 fn Reveals.catch_up(edit self, routine: Routine) {
+  proved require fits(self, routine)
+  claim @steps == routine.steps
+
   if @moment == routine.steps.size { return }
+  prove every start: List<Card> {
+    gives_all(start, routine.steps, @sights) == gives_all(start, @steps, @sights)
+  } by {
+    later_moves_change_nothing(start, @steps, routine.steps, @sights)
+  }
+
   @moment = routine.steps.size
   @steps = proof_only(routine.steps)
   @positions = Set()
@@ -77,23 +149,119 @@ fn Reveals.catch_up(edit self, routine: Routine) {
 // Adds a demand on the table as the routine has left it, unless this phase has its position or its
 // card already, or there's no room for it, or it clashes with an earlier phase.
 pub fn Reveals.add(edit self, routine: Routine, take demand: Demand, line: Int) {
+  proved require fits(self, routine)
+  proved require demand.placement.depth < routine.size_of(demand.placement.packet)
+
+  spec sight = Sight { moment: routine.steps.size, demand: old demand }
+  claim fits(self, routine)
+  claim @sights == if succeeds { old @sights + [sight] } else { old @sights }
+  claim (fails Repeat(_))
+    == (had_rest(old self, routine, sight.demand.placement.packet)
+      or any earlier in old @sights { repeats(sight, earlier) })
+  claim if fails TooManyCards(_) { @count == max_revealed }
+  claim every packet: Packet {
+    had_rest(self, routine, packet) == had_rest(old self, routine, packet)
+  }
+
+  // It's refused as a clash only if no deck could give it too, short of having its card twice.
+  claim if fails ClashAt(_) {
+    every start: List<Card> {
+      if start.size == routine.deck_size
+          and gives_all(start, routine.steps, old @sights + [sight]) {
+        has_twice(start, sight.demand.card)
+      }
+    }
+  }
+
   @catch_up(routine)
   Placement { packet, depth, .. } = demand.placement
   if @rests.has(packet) or @positions.has((packet, depth)) { fail Repeat.position_taken }
   known_as = demand.card.map(name => identity(name))
   if known_as is some(card) and @stack.last_named(card) == @moment { fail Repeat.card_taken }
   @merge(routine, demand, known_as, line)
-  @positions.add((packet, depth))
 }
 
 // Demands a facing of each card in the packet that this phase hasn't revealed yet. A packet can
 // have this only once in a phase, since a second time would ask for nothing.
 pub fn Reveals.add_rest(edit self, routine: Routine, packet: Packet, facing: Facing, line: Int) {
+  proved require fits(self, routine)
+
+  spec moment = routine.steps.size
+  spec size = routine.size_of(packet)
+  claim fits(self, routine)
+
+  // Nothing earlier changes, and this phase ends up showing the whole packet.
+  claim (old @sights).is_prefix_of(@sights)
+  claim if succeeds {
+    every depth in 0..size { is_shown(@sights, moment, packet, depth) }
+  }
+
+  // It's refused as a repeat exactly when this phase has done it to this packet before.
+  claim (fails RestTaken) == had_rest(old self, routine, packet)
+  claim every other: Packet {
+    if succeeds or other != packet {
+      had_rest(self, routine, other) == (had_rest(old self, routine, other) or other == packet)
+    }
+  }
+
+  // It's too large only if the packet alone is, or there's no room for one of its cards.
+  claim if (fails TooManyCards) and size <= max_revealed {
+    @count == max_revealed and any depth in 0..size { not is_shown(@sights, moment, packet, depth) }
+  }
+
+  // It's refused as a clash only if, in every deck that gives what's been revealed, one of the
+  // remaining cards faces the other way.
+  claim if fails ClashAt(_) {
+    any depth in 0..size {
+      not is_shown(@sights, moment, packet, depth) and every start: List<Card> {
+        if start.size == routine.deck_size and gives_all(start, routine.steps, @sights) {
+          not meets(performed(start, routine.steps, packet), Demand {
+            card: none,
+            placement: Placement { packet, depth, facing },
+          })
+        }
+      }
+    }
+  }
+
+  // What's added asks for only the facing, of only that packet's cards. Since a phase never repeats
+  // itself, it leaves out those that were revealed already.
+  claim every sight in @sights[(old @sights).size..] {
+    sight.moment == moment
+      and sight.demand.card is none
+      and sight.demand.placement.facing == facing
+      and sight.demand.placement.packet == packet
+      and sight.demand.placement.depth < size
+  }
+
   @catch_up(routine)
   if @rests.has(packet) { fail RestTaken {} }
   if routine.size_of(packet) > max_revealed { fail TooManyCards {} }
   @rests.add(packet)
   for depth in 0..routine.size_of(packet) {
+    invariant @steps == routine.steps and @deck_size == routine.deck_size
+    invariant every other: Packet {
+      @rests.has(other) == (had_rest(old self, routine, other) or other == packet)
+    }
+
+    invariant (old @sights).is_prefix_of(@sights)
+    invariant every above in 0..depth { is_shown(@sights, moment, packet, above) }
+    invariant every sight in @sights {
+      if sight.moment == moment
+          and sight.demand.placement.packet == packet
+          and sight.demand.placement.depth >= depth {
+        @positions.has((packet, sight.demand.placement.depth))
+      }
+    }
+
+    invariant every sight in @sights[(old @sights).size..] {
+      sight.moment == moment
+        and sight.demand.card is none
+        and sight.demand.placement.facing == facing
+        and sight.demand.placement.packet == packet
+        and sight.demand.placement.depth < size
+    }
+
     if @positions.has((packet, depth)) { continue }
     @merge(
       routine,
@@ -105,14 +273,38 @@ pub fn Reveals.add_rest(edit self, routine: Routine, packet: Packet, facing: Fac
 }
 
 fn Reveals.merge(edit self, routine: Routine, take demand: Demand, known_as: Text?, line: Int) {
-  if @count == max_revealed { fail TooManyCards {} }
-  placement = demand.placement
-  spec sight = Sight { moment: @moment, demand }
-  origin = routine.trace_back(placement)
-  @stack.add(Demand { card: demand.card, placement: origin }, known_as, line, @moment) catch clash {
-    fail ClashAt { placement, clash }
+  proved require @steps == routine.steps and @deck_size == routine.deck_size
+  proved require demand.placement.depth < routine.size_of(demand.placement.packet)
+  proved require known_as == demand.card.map(name => identity(name))
+  proved require every earlier in @sights {
+    not repeats(Sight { moment: @moment, demand }, earlier)
   }
 
+  spec sight = Sight { moment: routine.steps.size, demand: old demand }
+  claim if fails { identical(self, old self) }
+  claim if succeeds { @sights == old @sights + [sight] }
+  claim @steps == old @steps and @deck_size == old @deck_size and identical(@rests, old @rests)
+  claim if @rests.has(sight.demand.placement.packet) { identical(@positions, old @positions) }
+  claim (fails TooManyCards) == (old @count == max_revealed)
+  claim if fails ClashAt(_) {
+    every start: List<Card> {
+      if start.size == routine.deck_size
+          and gives_all(start, routine.steps, @sights)
+          and meets(performed(start, routine.steps, sight.demand.placement.packet), sight.demand) {
+        has_twice(start, sight.demand.card)
+      }
+    }
+  }
+
+  if @count == max_revealed { fail TooManyCards {} }
+  placement = demand.placement
+  origin = routine.trace_back(placement)
+  @stack.add(Demand { card: demand.card, placement: origin }, known_as, line, @moment) catch clash {
+    at = if clash is :elsewhere(_, start, _) { routine.follow(start) } else { placement }
+    fail ClashAt { placement: at, clash }
+  }
+
+  if not @rests.has(placement.packet) { @positions.add((placement.packet, placement.depth)) }
   @sights = proof_only(@sights + [sight])
   @count += 1
 }

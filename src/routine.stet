@@ -16,6 +16,12 @@ pub type Routine {
   claim every packet: Packet {
     (@sizes.get(packet) else 0) == size_after(@deck_size, @steps, packet)
   }
+  // No packet has ever had more cards than the deck.
+  claim every count in 0..=@steps.size {
+    every packet: Packet {
+      size_after(@deck_size, @steps[..count], packet) <= @deck_size
+    }
+  }
   // No move loses a card, or makes one.
   claim @sizes.values().sum() == @deck_size
 
@@ -162,6 +168,33 @@ pub fn Routine.follow(self, origin: Placement) -> Placement {
   }
 
   var placement = origin
-  for step in @steps { placement = step.move.redo(step.size, placement) }
+  for at, step in @steps {
+    invariant placement.depth < size_after(@deck_size, @steps[..at], placement.packet)
+    invariant every start: List<Card> {
+      if start.size == @deck_size {
+        is_same_card(start, origin, performed(start, @steps[..at], placement.packet), placement)
+      }
+    }
+
+    proof prefix_is_rehearsed(@deck_size, @steps, at + 1)
+    prove size_after(@deck_size, @steps[..at + 1], placement.packet) <= @deck_size
+    after = step.move.redo(step.size, placement)
+    proof sizes_are_natural(@deck_size, @steps[..at], after.packet)
+    prove every start: List<Card> {
+      if start.size == @deck_size {
+        is_same_card(
+          performed(start, @steps[..at], placement.packet),
+          placement,
+          performed(start, @steps[..at + 1], after.packet),
+          after,
+        )
+      }
+    } by {
+      if start.size == @deck_size { one_step_back(start, @steps, at, after, placement) }
+    }
+
+    placement = after
+  }
+
   placement
 }

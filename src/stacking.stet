@@ -96,6 +96,17 @@ pub fn Stack.add(edit self, take demand: Demand, known_as: Text?, line: Int, pha
   }
 
   claim if fails { identical(self, old self) }
+  claim every deck_size: Size {
+    if lies_within(old self, deck_size) and old demand.placement.depth < deck_size {
+      lies_within(self, deck_size)
+    }
+  }
+
+  claim if succeeds {
+    every card: Text {
+      @last_named(card) == if known_as == card { phase } else { (old self).last_named(card) }
+    }
+  }
 
   Placement { depth, facing, .. } = demand.placement
   if @clash(known_as, depth, facing) is some(reason) { fail reason }
@@ -126,6 +137,26 @@ fn Stack.clash(self, known_as: Text?, depth: Size, facing: Facing) -> Clash? {
 
 // Returns what the starting deck needs, from the top down. A position that it leaves out is free.
 pub fn Stack.in_order(self) -> List<Demand> {
+  claim every start: List<Card> {
+    (every demand in result { meets(start, demand) }) == satisfies(start, self)
+  }
+
+  // The plan can be followed: it stays inside the deck, and no position or card appears twice.
+  claim every demand in result { demand.placement.packet == deck }
+  claim every deck_size: Size {
+    if lies_within(self, deck_size) {
+      every demand in result { demand.placement.depth < deck_size }
+    }
+  }
+
+  claim every i in 0..result.size {
+    every j in 0..i { result[j].placement.depth < result[i].placement.depth }
+  }
+
+  claim every i in 0..result.size {
+    every j in 0..i { not name_one_card(result[i].card, result[j].card) }
+  }
+
   var demands = @needs.map((depth, need) => {
     Demand { card: need.card, placement: Placement { packet: deck, depth, facing: need.facing } }
   })

@@ -6,7 +6,7 @@ import ./cards { name_one_card }
 import ./hands { Card }
 import ./listing { Run, agrees, covers, is_in_order, listing, lists_each_position, page }
 import ./notation { Trick }
-import ./reveals { gives_all }
+import ./reveals { gives_all, stack_gives_all }
 import ./stacking { Demand, is_revealed, meets }
 
 // Whether a deck has what each line of the listing asks for.
@@ -74,6 +74,7 @@ pub fn starting_order(trick: Trick) -> Text {
       }
     } by {
       runs_ask_what_the_stack_does(runs, stack, start)
+      stack_gives_all(trick.reveals, trick.routine, start)
     }
   }
 

@@ -15,6 +15,15 @@ spec fn is_rehearsed(deck_size: Int, steps: [Step]) -> Bool {
     and hands.is_possible(last.move, last.size)
 }
 
+proof fn prefix_is_rehearsed(deck_size: Size, steps: [Step], count: Int) {
+  require is_rehearsed(deck_size, steps), 0 <= count <= steps.size
+  claim is_rehearsed(deck_size, steps[..count])
+
+  if count < steps.size {
+    prefix_is_rehearsed(deck_size, steps[..steps.size - 1], count)
+  }
+}
+
 proof fn sizes_are_natural(deck_size: Size, steps: [Step], packet: Packet) {
   require is_rehearsed(deck_size, steps)
   claim size_after(deck_size, steps, packet) >= 0
