@@ -107,14 +107,13 @@ pub proof fn later_moves_change_nothing(
 ) {
   require steps.is_prefix_of(all), every sight in sights { sight.moment <= steps.size }
   claim gives_all(start, all, sights) == gives_all(start, steps, sights)
-
-  prove every sight in sights { all[..sight.moment] == steps[..sight.moment] }
 }
 
 pub proof fn stack_gives_all(reveals: Reveals, routine: Routine, start: [Card]) {
   require fits(reveals, routine), start.size == routine.deck_size
   claim satisfies(start, reveals.stack) == gives_all(start, routine.steps, reveals.sights)
 
+  // The routine may have gone on since the last phase.
   later_moves_change_nothing(start, reveals.steps, routine.steps, reveals.sights)
 }
 
@@ -134,6 +133,8 @@ fn Reveals.catch_up(edit self, routine: Routine) {
   claim @steps == routine.steps
 
   if @moment == routine.steps.size { return }
+
+  // The new moves leave the earlier phases as they were, so the stack still gives them.
   prove every start: List<Card> {
     gives_all(start, routine.steps, @sights) == gives_all(start, @steps, @sights)
   } by {

@@ -170,6 +170,8 @@ pub fn Routine.follow(self, origin: Placement) -> Placement {
   var placement = origin
   for at, step in @steps {
     invariant placement.depth < size_after(@deck_size, @steps[..at], placement.packet)
+
+    // It's still the card that began at `origin`.
     invariant every start: List<Card> {
       if start.size == @deck_size {
         is_same_card(start, origin, performed(start, @steps[..at], placement.packet), placement)

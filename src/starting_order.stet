@@ -73,6 +73,7 @@ pub fn starting_order(trick: Trick) -> Text {
         is_stacked_as(start, runs) == gives_every_reveal(start, trick)
       }
     } by {
+      // The listing asks for what the stack does, and the stack for what the reveals do.
       runs_ask_what_the_stack_does(runs, stack, start)
       stack_gives_all(trick.reveals, trick.routine, start)
     }
