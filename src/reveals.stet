@@ -6,6 +6,7 @@
 import ./cards { identity, name_one_card }
 import ./hands { Card }
 import ./moves { Facing, Packet, Placement }
+import ./positions { Positions }
 import ./routine { Routine, Step, performed }
 import ./stacking { Clash, Demand, Stack, has_twice, lies_within, meets, satisfies }
 
@@ -22,7 +23,7 @@ pub type Reveals {
 
   // The latest phase. `positions` leaves out those that `the rest` covers.
   moment: Size = 0,
-  positions: Set<(Packet, Size)> = Set(),
+  positions: Positions = Positions.new(),
   rests: Set<Packet> = Set(),  // The packets that have had `the rest`, even if no card was left.
 
   // All that has been revealed, and the routine as far as the latest phase.
@@ -46,9 +47,13 @@ pub type Reveals {
   // The sets and the stack hold just what the latest phase has, so that a repeat is quick to find.
   claim every sight in @sights {
     Placement { packet, depth, .. } = sight.demand.placement
-    if sight.moment == @moment { @positions.has((packet, depth)) or @rests.has(packet) }
+    if sight.moment == @moment { @positions.has(packet, depth) or @rests.has(packet) }
   }
-  claim every position in @positions { is_shown(@sights, @moment, position.0, position.1) }
+  claim every packet: Packet {
+    every depth: Size {
+      if @positions.has(packet, depth) { is_shown(@sights, @moment, packet, depth) }
+    }
+  }
   claim every sight in @sights {
     if sight.moment == @moment and sight.demand.card is some(name) {
       @stack.last_named(identity(name)) == @moment
@@ -143,7 +148,7 @@ fn Reveals.catch_up(edit self, routine: Routine) {
 
   @moment = routine.steps.size
   @steps = proof_only(routine.steps)
-  @positions = Set()
+  @positions = Positions.new()
   @rests = Set()
 }
 
@@ -176,7 +181,7 @@ pub fn Reveals.add(edit self, routine: Routine, take demand: Demand, line: Int) 
 
   @catch_up(routine)
   Placement { packet, depth, .. } = demand.placement
-  if @rests.has(packet) or @positions.has((packet, depth)) { fail Repeat.position_taken }
+  if @rests.has(packet) or @positions.has(packet, depth) { fail Repeat.position_taken }
   known_as = demand.card.map(name => identity(name))
   if known_as is some(card) and @stack.last_named(card) == @moment { fail Repeat.card_taken }
   @merge(routine, demand, known_as, line)
@@ -251,7 +256,7 @@ pub fn Reveals.add_rest(edit self, routine: Routine, packet: Packet, facing: Fac
       if sight.moment == moment
           and sight.demand.placement.packet == packet
           and sight.demand.placement.depth >= depth {
-        @positions.has((packet, sight.demand.placement.depth))
+        @positions.has(packet, sight.demand.placement.depth)
       }
     }
 
@@ -263,7 +268,7 @@ pub fn Reveals.add_rest(edit self, routine: Routine, packet: Packet, facing: Fac
         and sight.demand.placement.depth < size
     }
 
-    if @positions.has((packet, depth)) { continue }
+    if @positions.has(packet, depth) { continue }
     @merge(
       routine,
       Demand { card: none, placement: Placement { packet, depth, facing } },
@@ -305,7 +310,7 @@ fn Reveals.merge(edit self, routine: Routine, take demand: Demand, known_as: Tex
     fail ClashAt { placement: at, clash }
   }
 
-  if not @rests.has(placement.packet) { @positions.add((placement.packet, placement.depth)) }
+  if not @rests.has(placement.packet) { @positions.add(placement.packet, placement.depth) }
   @sights = proof_only(@sights + [sight])
   @count += 1
 }
