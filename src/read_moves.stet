@@ -19,6 +19,8 @@ fn Reader.read_move(edit self, edit words: Words) {
 
 // cut COUNT [of PACKET]
 fn Reader.read_cut(edit self, edit words: Words) {
+  claim if succeeds { nothing_was_refused() }
+
   count = words.number("the number of cards to cut")
   source = @read_source_after(edit words, "of")
   words.end()
@@ -28,6 +30,8 @@ fn Reader.read_cut(edit self, edit words: Words) {
 // turn over [PACKET]
 // turn over top COUNT | bottom COUNT | POSITION [to POSITION] [of PACKET]
 fn Reader.read_turn(edit self, edit words: Words) {
+  claim if succeeds { nothing_was_refused() }
+
   words.keyword("over")
   selection = read_selection(edit words)
   is_named = if selection is :whole { words.peek() is not none } else { words.accept("of") }
@@ -66,6 +70,8 @@ fn read_selection(edit words: Words) -> Selection {
 // The two parts may be in either order. `out` is short for `top leads`, and `in` for
 // `bottom leads`.
 fn Reader.read_shuffle(edit self, edit words: Words) {
+  claim if succeeds { nothing_was_refused() }
+
   is_named = peek_name(words) is not none
   source = @read_source(edit words, is_named)
   var larger: Half? = none, leader: Half? = none
@@ -104,6 +110,8 @@ fn read_half(edit words: Words) -> (Half, Role) {
 
 // deal COUNT|all [from PACKET] into PACKET... [turning each]
 fn Reader.read_deal(edit self, edit words: Words) {
+  claim if succeeds { nothing_was_refused() }
+
   (source, count) = @read_cards_taken(edit words)
   words.keyword("into")
   var piles: List<Packet> = [@read_destination(edit words)]
@@ -116,6 +124,8 @@ fn Reader.read_deal(edit self, edit words: Words) {
 
 // lift COUNT|all [from PACKET] onto PACKET
 fn Reader.read_lift(edit self, edit words: Words) {
+  claim if succeeds { nothing_was_refused() }
+
   (source, count) = @read_cards_taken(edit words)
   words.keyword("onto")
   onto = @read_destination(edit words)
@@ -125,6 +135,8 @@ fn Reader.read_lift(edit self, edit words: Words) {
 
 // gather PACKET... [onto PACKET]
 fn Reader.read_gather(edit self, edit words: Words) {
+  claim if succeeds { nothing_was_refused() }
+
   first = @read_packet(edit words)
   var piles: List<Packet> = [first.packet]
   while peek_name(words) is not none { piles.push(@read_packet(edit words).packet) }
