@@ -68,3 +68,31 @@ expect_refusal 'line 4, `gather p1 onto p0`' "pile p0 isn't listed in the \`pile
   echo 'reveal "Card  1" face up at bottom'
 } > trick
 expect_refusal 'line 1000002, `reveal "Card  1" face up at bottom`' '"Card  1" is already revealed'
+
+# A card counts each time that it's revealed, so five phases of a million cards are the most.
+five_phases() { echo 'deck 1000000'; repeat 5 'reveal the rest face up\nshuffle in'; }
+five_phases > trick
+expect_listing '  1-1000000  any card face up (1000000 cards)'
+
+{ five_phases; echo 'reveal AS face up'; } > trick
+expect_too_many 'line 12, `reveal AS face up`'
+
+# A card is shown again in each of ten thousand phases.
+{ echo 'deck 52'; repeat 10000 'reveal AS face up\nshuffle out'; } > trick
+expect_listing '     1  AS face up' '  2-52  free (51 cards)'
+
+# A card that clashes is followed through a million moves, and through the largest deck.
+{
+  printf 'deck 52\nreveal AS face up at 2\n'
+  repeat 1000001 'shuffle out'
+  echo 'reveal AS face up'
+} > trick
+expect_refusal 'line 1000004, `reveal AS face up`' 'AS, from line 2, is now at position 3 of the deck'
+
+{
+  printf 'deck 72057594037927936\nreveal AS face up\n'
+  repeat 56 'shuffle in'
+  echo 'reveal AS face up'
+} > trick
+expect_refusal 'line 59, `reveal AS face up`' \
+  'AS, from line 2, is now at position 72057594037927936 of the deck'
