@@ -1,6 +1,6 @@
 # cardstack
 
-Works backward from a card trick's final reveal, through its cuts, deals and perfect shuffles, and
+Works backward from a card trick's reveals, through its cuts, deals and perfect shuffles, and
 prints the order to stack the deck in.
 
 Build it with `stet release -o out/cardstack`, and give it a file, or `-` for standard input. This
@@ -43,7 +43,7 @@ It exits with 1 if the trick is refused, 2 if the command line is wrong or the f
 and 3 if output was lost. A closed pipe, as with `| head`, ends it quietly with 141.
 
 ## The notation
-A trick is `deck N`, then a list of its piles if you like, then a line for each move, and then the
+A trick is `deck N`, then a list of its piles if you like, then a line for each move and each
 reveal. Capitals don't matter outside quotes, commas count as spaces, and `#` starts a comment.
 
 Picture each packet lying on the table. Its top card is the uppermost, whichever way it faces, and
@@ -74,19 +74,75 @@ until a move makes it.
 | `reveal AS face up` | The ace of spades is face up on top of the deck. |
 | `reveal KH QH JH face down at 4 of A` | Those cards are at positions 4, 5 and 6 of pile A. |
 | `reveal 2C 3C face up at bottom` | Those are the deck's last two cards. There's also `at top`. |
-| `reveal the rest face down`, `reveal the rest of A face up` | Each card of the packet that no earlier line reveals faces that way. A packet can have only one such line. |
+| `reveal the rest face down`, `reveal the rest of A face up` | Each card of the packet that no earlier line of this phase reveals faces that way. A packet can have only one such line in a phase. |
 
 A card is a rank (`A`, `2` to `10` or `T`, `J`, `Q`, `K`) and a suit (`C`, `D`, `H`, `S`). Name any
 other in quotes, such as `"red joker"` or `"second AS"`, and write `any` if only its facing matters.
-No card or position can be revealed twice, and a trick can reveal at most 5,000,000 cards.
+No card or position can be revealed twice in one phase. A trick can reveal at most 5,000,000 cards,
+and a card counts each time that it's revealed.
 
 Two names in quotes are the same card if they differ only in the capitals A to Z, in spaces at
 either end, or in how many spaces stand between two words. One that spells a playing card in that
 way, such as `"as"` or `" TH "`, is that card, and is printed as `AS` or `10H`. Any other is printed
-as it's written. **Nothing else is guessed:** `"ace of spades"`, `"second AS"` and `"any"` are cards
-of their own, so a trick that reveals both `AS` and `"ace of spades"` asks for two cards. **Only the
-ordinary space counts as a space,** so `"red joker"` with a no-break space, as pasted from a web
-page, looks the same and is another card.
+as it's first written. **Nothing else is guessed:** `"ace of spades"`, `"second AS"` and `"any"` are
+cards of their own, so a trick that reveals both `AS` and `"ace of spades"` asks for two cards.
+**Only the ordinary space counts as a space,** so `"red joker"` with a no-break space, as pasted
+from a web page, looks the same and is another card.
+
+## Routines with several reveals
+Moves may follow a reveal, and you get one stack for the whole routine. This one has two phases, and
+is examples/aces-then-flush.trick:
+
+    # I deal myself four aces, gather the hands, and deal a royal flush.
+    deck 52
+    piles north east south dealer
+    deal 20 into north east south dealer
+    reveal AS AH AD AC face down of dealer
+    gather north east south dealer
+    deal 20 into north east south dealer
+    reveal KS AS QS JS 10S face down of dealer
+
+It prints:
+
+    Starting order, from the top of the deck:
+        1-3  free (3 cards)
+          4  KS face down
+          5  10S face down
+        6-7  free (2 cards)
+          8  AC face down
+          9  free
+         10  JS face down
+         11  free
+         12  AD face down
+      13-14  free (2 cards)
+         15  QS face down
+         16  AH face down
+      17-19  free (3 cards)
+         20  AS face down
+      21-52  free (32 cards)
+
+Reveal lines with no move between them are one phase. Any move ends it, even `cut 0`, but a comment
+or a blank line doesn't. A reveal describes the table at that moment, and moves and turns nothing.
+Each phase starts afresh, so it may show a card again, and its `the rest` includes cards that
+earlier phases showed. Moves after the last reveal don't change the listing, but have to be
+possible.
+
+A position is free only if no phase reveals its card. A card that several phases show is listed
+once, with its name if any of them gives one.
+
+If no stack can give a reveal together with those before it, that line is refused. With `AS KS` in
+place of `KS AS` above, you get:
+
+    cardstack: line 8, `reveal AS KS QS JS 10S face down of dealer`: AS, from line 5, is now at position 2 of pile dealer
+
+The reason is for the line's first card, from the top, that clashes, and is the first of these that
+applies. Its position and facing are the card's real ones at the refused line.
+
+| Reason | What it means | Its line is the first that |
+|-|-|-|
+| `AS, from line 4, is now at position 2 of pile dealer` | The card that you name is somewhere else. | named that card |
+| `position 1 of the deck holds KS, from line 4` | You name a card where another named card lies. | named the other card |
+| `position 3 of pile left is face down, from line 4` | The card faces the other way. | revealed it, by name or not |
 
 ## What's proved and what's tested
 src/hands.stet says what each move does to real cards. The proofs are stated in its terms, and hold
@@ -94,8 +150,9 @@ for every deck and every list of moves. They start from the trick as it was read
 text that's written to standard output.
 
 **Proved of the printed listing** (src/main.stet, src/starting_order.stet, src/listing.stet):
-- A deck ends in the reveal, with every card facing the right way, if and only if it's stacked as
-  the listing says. So a free position never matters, and every other position does.
+- A deck gives every reveal at its moment, with every card facing the right way, if and only if it's
+  stacked as the listing says. So a free position matters to no phase, and every other position
+  matters to at least one.
 - The listing has each position of the deck exactly once, in order, and no named card twice. Names
   are compared by `identity` in src/cards.stet. That it joins just the spellings above is only
   tested.
@@ -108,32 +165,42 @@ text that's written to standard output.
 - The planner refuses a move exactly when it can't be done to the cards that are there, and the
   whole trick is then refused.
 - No move loses a card or makes one.
+- Every move ends the phase.
 - A gather empties its piles, puts their cards on the destination with the first pile on top, and
   moves nothing else. It goes through a packet with no name, the hand, which is empty between lines.
 - Once a list of piles has been read, it never changes, and no line leaves a card on a pile that
   isn't in it. Reading the list moves no card and makes no pile.
 
-**Proved of the reveal** (src/reveals.stet, src/notation.stet):
-- Every revealed position lies inside its packet.
-- A card is refused as already revealed exactly when its position or its identity came earlier,
-  and the whole trick is then refused.
-- `the rest` is every card of its packet that wasn't revealed earlier, and asks only for a facing.
-  It's refused as a repeat exactly when that packet has had one, and so is the whole trick.
-- A reveal never holds more than 5,000,000 cards, and is refused as too large only if it has more.
+**Proved of the reveals** (src/reveals.stet, src/stacking.stet, src/notation.stet):
+- Every revealed position lies inside its packet, as it is at that moment.
+- A card is refused as already revealed exactly when its phase has had its position, its identity or
+  `the rest` of its packet, and the whole trick is then refused.
+- `the rest` is every card of its packet that its phase hasn't revealed yet, and asks only for a
+  facing. It's refused as a repeat exactly when that packet has had one in that phase, and so is the
+  whole trick.
+- A reveal is refused as a clash only if no deck, with at most one of each named card, could give it
+  together with those before it. The whole trick is then refused. The reason that's given is only
+  tested.
+- The phases together never reveal more than 5,000,000 cards, and are refused as too large only if
+  they have more.
 
 **Only tested:** that a well-written trick is accepted; that no line is skipped, and its words are
-read as the right move, list, packet, cards and positions; that listing the piles never changes the
-printed deck; the notation's own refusals, such as of an empty pile or of `face-up` as a name; the
-line that a refusal names, and its wording; and that the listing's columns line up.
-src/rehearsal.tests checks the reading and the refusals against a separate pair of hands that move
-one card at a time. It tries each form of move and reveal in several spellings, and generated tricks
-on decks of up to 120 cards, with and without a list of piles. src/cards.tests draws spellings of
-cards, and src/comments.tests tries every character in a comment.
+read as the right move, list, packet, cards and positions; that a reveal moves no card, and only a
+move ends a phase; that listing the piles never changes the printed deck; the notation's own
+refusals, such as of an empty pile or of `face-up` as a name; the line that a refusal names, and its
+wording; which reason a clash gets, and the card, place and line in it; which spelling of a card is
+printed; and that the listing's columns line up. src/rehearsal.tests checks the reading and the
+refusals against a separate pair of hands that move one card at a time. It tries each form of move
+and reveal in several spellings, each form of move between two phases, and generated tricks on decks
+of up to 120 cards, with and without a list of piles. src/cards.tests draws spellings of cards, and
+src/comments.tests tries every character in a comment.
 
 **Crashes.** Reading and planning are proved to end, and the program's own indexes and arithmetic
-are proved not to fail. Three things are checked at run time instead: that a count of a line's words
-doesn't overflow, that a deal is read with a pile, and that only a named card can be named twice.
-The libraries' own checks, time and memory aren't covered. The program is tested on a million moves,
-on a million piles, on a deck of 2^56 cards and on the largest reveal, which can take 1.7 GB, or
-more if its cards have names. Its time grows with the number of moves times the number of revealed
-cards.
+are proved not to fail. Four things are checked at run time instead: that a count of a line's words
+doesn't overflow, that a deal is read with a pile, that only a named card can be named twice, and
+that the card and the pile that a clash names are on record. The libraries' own checks, time and
+memory aren't covered. The program is tested on a million moves, on a million piles, on ten thousand
+phases, on a deck of 2^56 cards and on the largest reveal, which can take 1.7 GB, or more if its
+cards have names. Each revealed card is traced back through all the moves before it, so its time
+grows with the number of moves times the number of revealed cards. 100,000 phases, each of one
+shuffle and one card, take about half a minute.
