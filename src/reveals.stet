@@ -302,7 +302,7 @@ fn Reveals.merge(edit self, routine: Routine, take demand: Demand, known_as: Tex
     }
   }
 
-  if @count == max_revealed { fail TooManyCards {} }
+  if @count >= max_revealed { fail TooManyCards {} }
   placement = demand.placement
   origin = routine.trace_back(placement)
   @stack.add(Demand { card: demand.card, placement: origin }, known_as, line, @moment) catch clash {
