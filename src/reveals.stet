@@ -143,6 +143,7 @@ fn Reveals.catch_up(edit self, routine: Routine) {
   prove every start: List<Card> {
     gives_all(start, routine.steps, @sights) == gives_all(start, @steps, @sights)
   } by {
+    // Each sight looks only at the steps before its moment.
     later_moves_change_nothing(start, @steps, routine.steps, @sights)
   }
 
@@ -250,6 +251,7 @@ pub fn Reveals.add_rest(edit self, routine: Routine, packet: Packet, facing: Fac
       @rests.has(other) == (had_rest(old self, routine, other) or other == packet)
     }
 
+    // The earlier sights stay as they were.
     invariant (old @sights).is_prefix_of(@sights)
     invariant every above in 0..depth { is_shown(@sights, moment, packet, above) }
     invariant every sight in @sights {
@@ -260,6 +262,7 @@ pub fn Reveals.add_rest(edit self, routine: Routine, packet: Packet, facing: Fac
       }
     }
 
+    // Each new one asks for just the facing of one of this packet's cards.
     invariant every sight in @sights[(old @sights).size..] {
       sight.moment == moment
         and sight.demand.card is none

@@ -73,8 +73,10 @@ pub fn starting_order(trick: Trick) -> Text {
         is_stacked_as(start, runs) == gives_every_reveal(start, trick)
       }
     } by {
-      // The listing asks for what the stack does, and the stack for what the reveals do.
+      // The listing asks for what the stack does.
       runs_ask_what_the_stack_does(runs, stack, start)
+
+      // And the stack asks for what the reveals do.
       stack_gives_all(trick.reveals, trick.routine, start)
     }
   }
