@@ -1,7 +1,10 @@
 # Notes
 
 ## Open questions
-None.
+- How should `--by-card` show a position that's revealed only by `any` or `the rest`? Its ticket
+  gives lines only to named cards, and calls what's left over free. But such a card has to face one
+  way, so that would break rules 1 and 2. For now these positions get lines of their own after the
+  named cards, as in `any card at 5-6, face down`, and aren't counted as free.
 
 ## Rules that must always hold
 1. If I stack the deck as printed and do my moves, I get every reveal at its moment, with every card
@@ -16,6 +19,10 @@ None.
 7. Listing my piles never changes the deck that's printed. It can only get the trick refused.
 8. My reveals are refused as clashing only if no deck, with at most one of each named card, could
    give them all.
+9. With `--by-card`, every card that I name appears exactly once, with the position and facing that
+   the listing by position gives it. The rules above hold for both listings.
+10. `--by-card` changes only how a stack is printed. A trick is refused in the same way with it and
+    without it.
 
 ## Other rules
 - The cards of `the rest` count toward the 5,000,000 that a trick can reveal.
