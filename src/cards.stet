@@ -4,6 +4,8 @@
 const ranks: List<Text> = ["A", "2", "3", "4", "5", "6", "7", "8", "9", "10", "J", "Q", "K"]
 const suits: List<Text> = ["C", "D", "H", "S"]
 
+pub const pack_size = 52
+
 // Returns how to print the card that a word names, or none if it doesn't name one. A card is a rank
 // and a suit, such as 10H, th or "th", or else any other name in quotes, such as "red joker".
 pub fn card_named(word: Str) -> Text? {

@@ -88,7 +88,8 @@ pub fn listing(deck_size: Size, stack: [Demand]) -> Text {
   text
 }
 
-fn runs_of(deck_size: Size, stack: [Demand]) -> List<Run> {
+// Divides the deck into runs, from the top.
+pub fn runs_of(deck_size: Size, stack: [Demand]) -> List<Run> {
   proved require is_in_order(stack, deck_size)
 
   claim lists_each_position(result, deck_size)
@@ -126,7 +127,7 @@ fn extend(edit runs: List<Run>, take run: Run) {
   }
 }
 
-fn Run.positions(self) -> Text {
+pub fn Run.positions(self) -> Text {
   if @count == 1 { "{@above + 1}" } else { "{@above + 1}-{@above + @count}" }
 }
 
