@@ -1,4 +1,4 @@
-// cardstack FILE
+// cardstack [--by-card] FILE
 //
 // Exits with 1 if the trick is refused, 2 if it can't be read, and 3 if output was lost.
 must only panic explicitly
@@ -12,6 +12,7 @@ import ./starting_order { answers, starting_order }
 // Prints the order to stack a deck in, so that a trick's moves give each of its reveals.
 data Options {
   file: cli.FileOrDash,  // the trick, in README.md's notation, or - for standard input
+  by_card: Bool,         // list the stack by card, and not by position
 }
 
 Options is cli.Cli { file as "FILE" }
@@ -55,7 +56,7 @@ fn main() -> u8 {
 
   text = bytes.utf8() else return report_error(2, "the trick isn't UTF-8 text")
   trick = read_trick(text) catch rejection { return report_error(1, rejection.message()) }
-  output = starting_order(trick)
+  output = starting_order(trick, options.by_card)
   io.with_stdout(add => add(output)) catch e {
     return report_error(3, "the output is incomplete: {e}")
   }

@@ -164,3 +164,119 @@ test "the routine of two phases in README.md gets one stack, or is told what cla
       )
   })
 }
+
+fn by_card(lines: [Str]) -> CommandResult {
+  CommandResult { stdout: "Starting order, by card:\n{lines.join("\n")}\n" }
+}
+
+test "--by-card may come before or after the file, or the dash" with scenarios {
+  with_tool(() => {
+    write_file("aces", four_aces)
+    args = each("--by-card aces", "aces --by-card", "--by-card -", "- --by-card")
+    expect run_command(args, input: four_aces.utf8_lossy()) == by_card([
+      "  AC at 42, face down",
+      "  AD at 14, face down",
+      "  AH at 16, face down",
+      "  AS at 44, face down",
+      "The other 48 positions are free.",
+    ])
+  })
+}
+
+test "by card, a card that several phases show has one line" with scenarios {
+  with_tool(() => {
+    expect run_command("- --by-card", input: aces_then_flush.utf8_lossy()) == by_card([
+      "  AC at 8, face down",
+      "  AD at 12, face down",
+      "  AH at 16, face down",
+      "  AS at 20, face down",
+      "  10S at 5, face down",
+      "  JS at 10, face down",
+      "  QS at 15, face down",
+      "  KS at 4, face down",
+      "The other 44 positions are free.",
+    ])
+
+    input = """
+      deck 4
+      turn over top 2
+      reveal "My  Card" AS KC 9D face down
+      cut 1
+      reveal "my card" face down at bottom
+
+      """
+    expect run_command("--by-card -", input: input) == by_card([
+      "  KC at 3, face down",
+      "  9D at 4, face down",
+      "  AS at 1, face up",
+      `  "My  Card" at 2, face up`,
+    ])
+  })
+}
+
+test "by card, a quoted playing card is sorted as one, ahead of other names" with scenarios {
+  input = """
+    deck 6
+    cut 2
+    reveal "black joker" "th" JH 2H "Red Joker" face up
+
+    """
+  with_tool(() => {
+    expect run_command("--by-card -", input: input) == by_card([
+      "  2H at 6, face up",
+      "  10H at 4, face up",
+      "  JH at 5, face up",
+      `  "Red Joker" at 1, face up`,
+      `  "black joker" at 3, face up`,
+      "The other position is free.",
+    ])
+  })
+}
+
+test "by card, the free positions of the largest deck are counted" with scenarios {
+  input = "deck 72057594037927936\nturn over\nreveal QD face up\n"
+  with_tool(() => {
+    expect run_command("--by-card -", input: input) == by_card([
+      "  QD at 72057594037927936, face down",
+      "The other 72057594037927935 positions are free.",
+    ])
+  })
+}
+
+test "by card, the cards of `any` and `the rest` keep their facings" with scenarios {
+  input = """
+    deck 8
+    lift 5 onto A
+    reveal "red joker" any AS face up of A
+    reveal the rest of A face down
+
+    """
+  with_tool(() => {
+    expect run_command("--by-card -", input: input) == by_card([
+      "  AS at 3, face up",
+      `  "red joker" at 1, face up`,
+      "  any card at 2, face up",
+      "  any card at 4-5, face down",
+      "The other 3 positions are free.",
+    ])
+  })
+}
+
+test "--by-card changes no refusal and no exit code" with scenarios {
+  with_tool(() => {
+    expect run_command(
+      "--by-card -",
+      input: "deck 4\nreveal AS face up\ncut 1\nreveal AS face up\n",
+    )
+      == failure(
+        1,
+        "line 4, `reveal AS face up`: AS, from line 2, is now at position 4 of the deck",
+      )
+    for input in ["", "deck 5", "deck 5\ncut 6\nreveal AS face up"] {
+      expect run_command("--by-card -", input: input) == run_command("-", input: input)
+    }
+
+    expect run_command("--by-card missing") == run_command("missing")
+    expect run_command("--by-card").exit_code == 2
+  })
+}

@@ -2,9 +2,10 @@
 // rules in NOTES.md from the plan to that text.
 part proofs/starting_order
 
+import ./by_card { listing_by_card }
 import ./cards { name_one_card }
 import ./hands { Card }
-import ./listing { Run, agrees, covers, is_in_order, listing, lists_each_position, page }
+import ./listing { Run, agrees, covers, is_in_order, listing, lists_each_position, page, runs_of }
 import ./notation { Trick }
 import ./reveals { gives_all, stack_gives_all }
 import ./stacking { Demand, is_revealed, meets }
@@ -56,7 +57,7 @@ pub spec fn answers(text: [u8], trick: Trick) -> Bool {
   }
 }
 
-pub fn starting_order(trick: Trick) -> Text {
+pub fn starting_order(trick: Trick, is_by_card: Bool = false) -> Text {
   claim terminates
   claim answers(result, trick)
 
@@ -81,5 +82,5 @@ pub fn starting_order(trick: Trick) -> Text {
     }
   }
 
-  listing(deck_size, stack)
+  if is_by_card { listing_by_card(runs_of(deck_size, stack)) } else { listing(deck_size, stack) }
 }

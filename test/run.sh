@@ -26,6 +26,8 @@ expect_text out '3  AS face up'
 if [ -w /dev/full ]; then
   expect_exit 3 sh -c '"$PROGRAM" trick > /dev/full'
   expect_text err 'the output is incomplete'
+  expect_exit 3 sh -c '"$PROGRAM" --by-card trick > /dev/full'
+  expect_text err 'the output is incomplete'
 fi
 
 printf 'deck 5\ncut 6\nreveal AS face up\n' > trick
@@ -37,3 +39,4 @@ expect_text err 'no such file or folder'
 
 expect_exit 0 "$PROGRAM" --help
 expect_text out usage
+expect_text out --by-card
