@@ -24,6 +24,51 @@ fn entries(printed: Str) -> List<Text> {
 
 fn entry(name: Str, is_up: Bool) -> Text { "{name} {facing(is_up)}" }
 
+// Writes the listing by card as the magician would: he searches the entries for each card in turn.
+fn looked_up(entries: [Text]) -> Text {
+  cards = entries.map(each => each.cut_text(" face "))
+  var named = List<Int>()
+  for suit in Suit.all {
+    for rank in 1..=13 {
+      name = Name.playing(rank, suit).printed()
+      if cards.find_where(card => card.0 == name) is some(index) { named.push(index) }
+    }
+  }
+
+  for index, card in cards {
+    if card.0.starts_with("\"") { named.push(index) }
+  }
+
+  var text = "Starting order, by card:\n"
+  for index in named {
+    text.add("  {entries[index].replace(" face ", " at {index + 1}, face ")}\n")
+  }
+
+  var first = 1
+  for index, each in entries {
+    last = index + 1
+    if entries.get(last) == each { continue }
+    if each.strip_prefix("any card ") is some(face) {
+      text.add("  any card at {first}{if last > first { "-{last}" } else { "" }}, {face}\n")
+    }
+
+    first = last + 1
+  }
+
+  text + match entries.count(each => each == "free") {
+    0 => ""
+    1 => "The other position is free.\n"
+    count => "The other {count} positions are free.\n"
+  }
+}
+
+// Checks the listing by position and the listing by card against the same entries.
+fn expect_listings(text: Str, expected: [Text]) {
+  trick = read_trick(text)
+  expect entries(starting_order(trick)) == expected
+  expect starting_order(trick, is_by_card: true) == looked_up(expected)
+}
+
 // A trick that's written down as the hands perform it.
 type Rehearsal {
   mat: Mat,
@@ -229,7 +274,7 @@ fn Rehearsal.expect_shown(self, start: [Card]) {
   if @memories.is_empty() {
     expect printed_deck(@text) fails :no_reveal
   } else {
-    expect entries(printed_deck(@text)) == expected
+    expect_listings(@text, expected)
   }
 }
 
@@ -305,6 +350,27 @@ test "a whole pack is revealed, in a deck of a thousand cards" {
   expect rehearsal.shown.size == 52
   rehearsal.attempt_reveal(:rest(:b, false), style)
   rehearsal.expect_shown(start)
+}
+
+// A name is dropped if it's been drawn already, and none leaves its position free.
+test "any mix of cards is listed by card as it is by position" (
+  drawn: [(Name, Bool)?; 120],
+  size: DeckSize,
+) {
+  var text = "deck {size + 1}\nreveal any face up\n", names = List<Name>()
+  var expected: List<Text> = [entry("any card", true)]
+  for card in drawn[..size] {
+    if card is some((name, is_up)) and (name == :any_card or not names.has(name)) {
+      names.push(name)
+      expected.push(entry(name.printed(), is_up))
+      written = name.printed().replace("any card", "any")
+      text.add("reveal {entry(written, is_up)} at {expected.size}\n")
+    } else {
+      expected.push("free")
+    }
+  }
+
+  expect_listings(text, expected)
 }
 
 type Line = move(Gesture) | show(Reveal)
