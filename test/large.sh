@@ -96,3 +96,26 @@ expect_refusal 'line 1000004, `reveal AS face up`' 'AS, from line 2, is now at p
 } > trick
 expect_refusal 'line 59, `reveal AS face up`' \
   'AS, from line 2, is now at position 72057594037927936 of the deck'
+
+# The largest reveal is listed by card.
+{ halves 5000000; echo 'reveal AS face up at bottom'; echo 'reveal the rest face up'; } > trick
+"$PROGRAM" --by-card trick > out
+diff - out <<'END'
+Starting order, by card:
+  AS at 5000000, face up
+  any card at 1-4999999, face up
+END
+
+# A million other names stay in order of position, behind the playing card that lies under them.
+{
+  echo 'deck 2000001'
+  awk 'BEGIN { for (n = 1000000; n > 0; n--) printf "reveal \"%d\" face up at %d\n", n, 2 * n }'
+  echo 'reveal KS face down at bottom'
+} > trick
+{
+  printf 'Starting order, by card:\n  KS at 2000001, face down\n'
+  awk 'BEGIN { for (n = 1; n <= 1000000; n++) printf "  \"%d\" at %d, face up\n", n, 2 * n }'
+  echo 'The other 1000000 positions are free.'
+} > expected
+"$PROGRAM" --by-card trick > out
+cmp expected out
