@@ -94,6 +94,7 @@ pub fn runs_of(deck_size: Size, stack: [Demand]) -> List<Run> {
 
   claim lists_each_position(result, deck_size)
   claim every run in result { agrees(run, stack) }
+  claim result.sum(run => run.count) == deck_size
 
   var runs = List<Run>(), listed: Size = 0
   for at, demand in stack {
@@ -101,6 +102,7 @@ pub fn runs_of(deck_size: Size, stack: [Demand]) -> List<Run> {
 
     // So far, the runs are a true listing of the top `listed` cards.
     invariant lists_each_position(runs, listed)
+    invariant runs.sum(run => run.count) == listed
 
     // They agree with the whole stack, since its other demands lie deeper.
     invariant every run in runs { agrees(run, stack) }

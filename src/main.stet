@@ -36,13 +36,16 @@ fn main() -> u8 {
           or any io.Reader.read_all returned bytes { bytes.utf8() is none })
   }
 
-  // A trick that's accepted gets a listing that's right for it, and nothing else, unless the output
-  // is lost.
+  // A trick that's accepted gets a listing that's right for it, of the kind that was asked for, and
+  // nothing else, unless the output is lost.
+  claim before read_trick(_) { cli.read<Options> returned _ }
   claim every read_trick(_) returned trick {
-    if io.with_stdout failed _ {
-      result == 3
-    } else {
-      result == 0 and io.printed() is some(out) and answers(out, trick)
+    every cli.read<Options> returned given {
+      if io.with_stdout failed _ {
+        result == 3
+      } else {
+        result == 0 and io.printed() is some(out) and answers(out, trick, given.by_card)
+      }
     }
   }
 

@@ -2,7 +2,7 @@
 // rules in NOTES.md from the plan to that text.
 part proofs/starting_order
 
-import ./by_card { listing_by_card }
+import ./by_card { listing_by_card, shows_by_card }
 import ./cards { name_one_card }
 import ./hands { Card }
 import ./listing { Run, agrees, covers, is_in_order, listing, lists_each_position, page, runs_of }
@@ -50,16 +50,21 @@ spec fn is_right(runs: [Run], trick: Trick) -> Bool {
     }
 }
 
-// Whether the text is a listing that's right for the trick.
-pub spec fn answers(text: [u8], trick: Trick) -> Bool {
+// Whether the text is a listing of the chosen kind that's right for the trick.
+pub spec fn answers(text: [u8], trick: Trick, is_by_card: Bool) -> Bool {
   any runs: List<Run> {
-    is_right(runs, trick) and any width: Int { text == page(runs, width) }
+    is_right(runs, trick)
+      and if is_by_card {
+        shows_by_card(text, runs)
+      } else {
+        any width: Int { text == page(runs, width) }
+      }
   }
 }
 
 pub fn starting_order(trick: Trick, is_by_card: Bool = false) -> Text {
   claim terminates
-  claim answers(result, trick)
+  claim answers(result, trick, is_by_card)
 
   deck_size = trick.routine.deck_size
   stack = trick.reveals.stack.in_order()
