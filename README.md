@@ -42,6 +42,34 @@ A free position can hold any other card, either way up. A move that can't be don
 It exits with 1 if the trick is refused, 2 if the command line is wrong or the file can't be read,
 and 3 if output was lost. A closed pipe, as with `| head`, ends it quietly with 141.
 
+## Listing by card
+To look up where each card goes, add `--by-card`, before or after the file or `-`.
+`out/cardstack --by-card examples/four-aces.trick` prints:
+
+    Starting order, by card:
+      AC at 42, face down
+      AD at 14, face down
+      AH at 16, face down
+      AS at 44, face down
+    The other 48 positions are free.
+
+Each card that you name has one line, with its starting position and facing. Playing cards come
+first: clubs, diamonds, hearts and then spades, each from ace to king. Cards with other names follow,
+from the top of the deck. The last line counts the free positions, and is left out if there are none.
+
+A position that's revealed only by `any` or `the rest` isn't free, since its card has to face the
+right way. These come after the named cards, from the top, and neighbors that face the same way
+share a line:
+
+    Starting order, by card:
+      AS at 3, face up
+      "red joker" at 1, face up
+      any card at 2, face up
+      any card at 4-5, face down
+    The other 3 positions are free.
+
+Refusals and exit codes are the same as without the option.
+
 ## The notation
 A trick is `deck N`, then a list of its piles if you like, then a line for each move and each
 reveal. Capitals don't matter outside quotes, commas count as spaces, and `#` starts a comment.
@@ -149,16 +177,18 @@ src/hands.stet says what each move does to real cards. The proofs are stated in 
 for every deck and every list of moves. They start from the trick as it was read, and end at the
 text that's written to standard output.
 
-**Proved of the printed listing** (src/main.stet, src/starting_order.stet, src/listing.stet):
+**Proved of the printed listing,** by position or by card (src/main.stet, src/starting_order.stet,
+src/listing.stet, src/by_card.stet):
 - A deck gives every reveal at its moment, with every card facing the right way, if and only if it's
   stacked as the listing says. So a free position matters to no phase, and every other position
   matters to at least one.
-- The listing has each position of the deck exactly once, in order, and no named card twice. Names
-  are compared by `identity` in src/cards.stet. That it joins just the spellings above is only
-  tested.
-- A trick that's accepted gets that listing and nothing else, or exits with 3 if the write fails.
-  That leaves out a closed pipe, which ends the program at once. A trick that's refused prints no
-  deck, and exits with 1.
+- The listing by position has each position of the deck exactly once, in order. The listing by card
+  has each position that isn't free exactly once, and its last line counts the others.
+- Neither has a named card twice. Names are compared by `identity` in src/cards.stet. That it joins
+  just the spellings above is only tested.
+- A trick that's accepted gets the listing that you asked for and nothing else, or exits with 3 if
+  the write fails. That leaves out a closed pipe, which ends the program at once. A trick that's
+  refused prints no deck, and exits with 1.
 - The input goes unread only if the command line is wrong, or it can't be read or isn't UTF-8.
 
 **Proved of the moves** (src/routine.stet, src/gathering.stet, src/notation.stet):
@@ -189,11 +219,12 @@ read as the right move, list, packet, cards and positions; that a reveal moves n
 move ends a phase; that listing the piles never changes the printed deck; the notation's own
 refusals, such as of an empty pile or of `face-up` as a name; the line that a refusal names, and its
 wording; which reason a clash gets, and the card, place and line in it; which spelling of a card is
-printed; and that the listing's columns line up. src/rehearsal.tests checks the reading and the
-refusals against a separate pair of hands that move one card at a time. It tries each form of move
-and reveal in several spellings, each form of move between two phases, and generated tricks on decks
-of up to 120 cards, with and without a list of piles. src/cards.tests draws spellings of cards, and
-src/comments.tests tries every character in a comment.
+printed; the order of the lines by card; and that the listing's columns line up. src/rehearsal.tests
+checks the reading and the refusals against a separate pair of hands that move one card at a time.
+It tries each form of move and reveal in several spellings, each form of move between two phases,
+and generated tricks on decks of up to 120 cards, with and without a list of piles. It also checks
+the listing by card against a search of the listing by position. src/cards.tests draws spellings of
+cards, and src/comments.tests tries every character in a comment.
 
 **Crashes.** Reading and planning are proved to end, and the program's own indexes and arithmetic
 are proved not to fail. Four things are checked at run time instead: that a count of a line's words
