@@ -247,12 +247,16 @@ pub fn Reveals.add_rest(edit self, routine: Routine, packet: Packet, facing: Fac
   @rests.add(packet)
   for depth in 0..routine.size_of(packet) {
     invariant @steps == routine.steps and @deck_size == routine.deck_size
+
+    // This packet has now had its `the rest`, and the others are as they were.
     invariant every other: Packet {
       @rests.has(other) == (had_rest(old self, routine, other) or other == packet)
     }
 
     // The earlier sights stay as they were.
     invariant (old @sights).is_prefix_of(@sights)
+
+    // Each card so far has been shown, by this line or an earlier one of its phase.
     invariant every above in 0..depth { is_shown(@sights, moment, packet, above) }
     invariant every sight in @sights {
       if sight.moment == moment
