@@ -173,9 +173,12 @@ applies. Its position and facing are the card's real ones at the refused line.
 | `position 3 of pile left is face down, from line 4` | The card faces the other way. | revealed it, by name or not |
 
 ## What's proved and what's tested
-src/hands.stet says what each move does to real cards. The proofs are stated in its terms, and hold
-for every deck and every list of moves. They start from the trick as it was read, and end at the
-text that's written to standard output.
+The proofs hold for every deck and every list of moves, done to real cards as src/hands.stet
+describes. They start from the trick as it was read, and end at the text that's printed. Two things
+that they all rely on are **only tested:**
+- that your file is read as you wrote it: no line is skipped, and its words are taken as the right
+  move, list, packet, cards and positions
+- that two names count as one card in just the spellings given above
 
 **Proved of the printed listing,** by position or by card (src/main.stet, src/starting_order.stet,
 src/listing.stet, src/by_card.stet):
@@ -183,55 +186,61 @@ src/listing.stet, src/by_card.stet):
   stacked as the listing says. So a free position matters to no phase, and every other position
   matters to at least one.
 - The listing by position has each position of the deck exactly once, in order. The listing by card
-  has each position that isn't free exactly once, and its last line counts the others.
-- Neither has a named card twice. Names are compared by `identity` in src/cards.stet. That it joins
-  just the spellings above is only tested.
+  has each position that isn't free exactly once, and its last line counts the free ones.
+- Neither has a named card twice.
 - A trick that's accepted gets the listing that you asked for and nothing else, or exits with 3 if
   the write fails. That leaves out a closed pipe, which ends the program at once. A trick that's
   refused prints no deck, and exits with 1.
-- The input goes unread only if the command line is wrong, or it can't be read or isn't UTF-8.
+- Your trick is always looked at, unless the command line is wrong, or the input can't be read or
+  isn't UTF-8.
 
 **Proved of the moves** (src/routine.stet, src/gathering.stet, src/notation.stet):
-- The planner refuses a move exactly when it can't be done to the cards that are there, and the
-  whole trick is then refused.
+- Once its line has been read, a move is refused exactly when it can't be done to the cards that are
+  there. The whole trick is then refused.
 - No move loses a card or makes one.
 - Every move ends the phase.
 - A gather empties its piles, puts their cards on the destination with the first pile on top, and
-  moves nothing else. It goes through a packet with no name, the hand, which is empty between lines.
-- Once a list of piles has been read, it never changes, and no line leaves a card on a pile that
-  isn't in it. Reading the list moves no card and makes no pile.
+  moves nothing else.
+- If you list your piles, no line leaves a card on any other pile. The list never changes, and it
+  moves no card and makes no pile.
 
 **Proved of the reveals** (src/reveals.stet, src/stacking.stet, src/notation.stet):
 - Every revealed position lies inside its packet, as it is at that moment.
-- A card is refused as already revealed exactly when its phase has had its position, its identity or
-  `the rest` of its packet, and the whole trick is then refused.
+- A card is refused as already revealed exactly when its phase has already shown that card, that
+  position or `the rest` of that packet.
 - `the rest` is every card of its packet that its phase hasn't revealed yet, and asks only for a
-  facing. It's refused as a repeat exactly when that packet has had one in that phase, and so is the
-  whole trick.
+  facing. It's refused as a repeat exactly when that packet has had one in that phase.
 - A reveal is refused as a clash only if no deck, with at most one of each named card, could give it
-  together with those before it. The whole trick is then refused. The reason that's given is only
-  tested.
-- The phases together never reveal more than 5,000,000 cards, and are refused as too large only if
-  they have more.
+  together with those before it.
+- The phases together never reveal more cards than the limit, and are refused as too large only if
+  they have more. That the limit is 5,000,000 is only tested.
+- Each of these refusals refuses the whole trick.
 
-**Only tested:** that a well-written trick is accepted; that no line is skipped, and its words are
-read as the right move, list, packet, cards and positions; that a reveal moves no card, and only a
-move ends a phase; that listing the piles never changes the printed deck; the notation's own
-refusals, such as of an empty pile or of `face-up` as a name; the line that a refusal names, and its
-wording; which reason a clash gets, and the card, place and line in it; which spelling of a card is
-printed; the order of the lines by card; and that the listing's columns line up. src/rehearsal.tests
-checks the reading and the refusals against a separate pair of hands that move one card at a time.
-It tries each form of move and reveal in several spellings, each form of move between two phases,
-and generated tricks on decks of up to 120 cards, with and without a list of piles. It also checks
-the listing by card against a search of the listing by position. src/cards.tests draws spellings of
-cards, and src/comments.tests tries every character in a comment.
+**Also only tested:**
+- That a well-written trick is accepted. A line can be refused as it's read, as for an empty packet,
+  a reveal that runs past the end of its packet or `face-up` as a name, and it isn't proved that
+  only bad lines are.
+- That a reveal moves no card, and only a move ends a phase.
+- That listing the piles never changes the printed deck.
+- What a refusal says: the line that it names, its wording, and a clash's reason, card and place.
+- Which spelling of a card is printed, the order of the lines by card, and that the columns line up.
+
+src/rehearsal.tests checks the reading and the refusals against a separate pair of hands that move
+one card at a time. It tries each form of move and reveal in several spellings, each form of move
+between two phases, and generated tricks on decks of up to 120 cards, with and without a list of
+piles. It also checks the listing by card against a search of the listing by position.
+src/cards.tests draws spellings of cards, and src/comments.tests tries every character in a comment.
 
 **Crashes.** Reading and planning are proved to end, and the program's own indexes and arithmetic
 are proved not to fail. Four things are checked at run time instead: that a count of a line's words
 doesn't overflow, that a deal is read with a pile, that only a named card can be named twice, and
-that the card and the pile that a clash names are on record. The libraries' own checks, time and
-memory aren't covered. The program is tested on a million moves, on a million piles, on ten thousand
-phases, on a deck of 2^56 cards and on the largest reveal, which can take 1.7 GB, or more if its
-cards have names. Each revealed card is traced back through all the moves before it, so its time
-grows with the number of moves times the number of revealed cards. 100,000 phases, each of one
-shuffle and one card, take about half a minute.
+that the card and the pile that a clash names are on record. The libraries' own checks aren't
+covered.
+
+**Time and memory** aren't proved. The program is tested on a million moves, on a million piles, on
+ten thousand phases, on a deck of 2^56 cards and on the largest reveal, each by itself. That reveal
+can take 1.7 GB, or more if its cards have names. Each revealed card is traced back through all the
+moves before it, so the time grows with the number of moves times the number of revealed cards, and
+a deal or a gather counts once for each of its piles. 100,000 phases, each of one shuffle and one
+card, take about half a minute. So does revealing 100,000 cards that were gathered from as many
+piles.
