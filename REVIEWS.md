@@ -36,3 +36,40 @@ stack that fails in performance, with exit code 0 and no warning.
    revealing `the rest` is only two moves, but takes 36 s. With 10,000 it takes 0.3 s. No real trick
    comes near this. README.md gave the time by moves and cards alone, and is corrected after this
    review.
+
+## 2027-01-06, at 843b82f
+**No bug found.** This review looked where the one above didn't.
+
+Tried on the built program:
+- 5,000 random tricks on decks of up to 2^56 cards, each built forward from a known stack, with
+  counts and positions at their edges. The listing by card matched, and so did each clash's place.
+- 10,888 slips: a word added, dropped, swapped or replaced in 19 forms of line, or two lines joined.
+  None that's outside README.md's notation was accepted, and none crashed.
+- Unicode's 1.1 million characters, each inside a quoted name. Each name was kept apart and printed
+  as written, except for 175 that were refused, such as control characters and direction marks.
+- Both examples cut short at every byte, and a file replaced while in use.
+- A trick typed at a terminal with a long pause, non-blocking pipes with a slow reader, `--`, and
+  odd file names, such as `--by-card` and one that isn't UTF-8.
+- A million positions that lie 2^36 apart, 100,000 long names that are nearly alike, half a million
+  piles used in turn, and 5,000 phases of 52 cards. Each took at most 2 s.
+
+### For the owner to decide
+Each of these follows README.md's notation, or falls where it's silent, so none is counted as a bug.
+But each prints a stack for a trick that wasn't meant, with exit code 0 and no warning, and **a
+`piles` line catches none of them.**
+
+1. **A pile's name of two words is two piles.** With `deck 8`, `piles spectator, my hand`,
+   `deal 6 into spectator, my hand` and `reveal AS face up of spectator`, it deals three piles and
+   puts AS at 4. With `my-hand`, the answer is 5. Should a list that has commas between only some of
+   its names be refused?
+2. **A `#` inside a word starts a comment.** With `deck 8`, `piles hand#1 hand#2`,
+   `deal 4 into hand#1 hand#2` and `reveal AS face up of hand#1`, it deals one pile, `hand`, and
+   puts AS at 4. With `hand1` and `hand2`, the answer is 3. Should a `#` that touches the word before
+   it be refused?
+3. **A reveal that loses its ending is about the deck.** Cut ` of dealer` off the last line of
+   examples/four-aces.trick, and AH, AD and AC go at 45, 20 and 46, in place of 16, 14 and 42. Should
+   a reveal have to name its packet while other piles have cards?
+4. **One card can be read as several.** With `deck 4`, `reveal "signed "AS" card" KH face up` asks
+   for `"signed "`, AS and `" card"`, and puts KH at 4 in place of 2. And `reveal KH as face up at
+   bottom` takes `as` for the ace of spades, and puts KH at 3 in place of 4. The listing does show the
+   extra cards. Should a quote that touches another word be refused?
