@@ -280,3 +280,46 @@ test "--by-card changes no refusal and no exit code" with scenarios {
     expect run_command("--by-card").exit_code == 2
   })
 }
+
+// The line is refused by name, whichever listing was asked for.
+fn expect_refused(input: Str, number: Int, reason: Str) {
+  for args in ["-", "--by-card -"] {
+    expect run_command(args, input: input)
+      == failure(1, "line {number}, `{input.lines()[number - 1]}`: {reason}")
+  }
+}
+
+test "a pile's name of two words isn't taken as two piles" with scenarios {
+  reason = "only some of these piles have a comma between them: "
+    + "write `my, hand` for two piles, or `my-hand` for one"
+  shown = "reveal AS face up of spectator\n"
+  with_tool(() => {
+    listed = "deck 8\npiles spectator, my hand\ndeal 6 into spectator, my hand\n"
+    expect_refused(listed + shown, 2, reason)
+    expect_refused("deck 8\ncut 1\ndeal 6 into my hand ,spectator\n" + shown, 3, reason)
+  })
+}
+
+test "a comma that isn't between two piles of a list is still a space" with scenarios {
+  input = """
+    deck 8
+    piles, spectator my-hand spare,
+    deal 4 into spectator my-hand, turning each
+    gather my-hand , spectator,deck onto spare
+    reveal AS, KH QD face up of spare
+
+    """
+  with_tool(() => {
+    expect run_command("-", input: input) == CommandResult {
+      stdout: """
+        Starting order, from the top of the deck:
+            1  free
+            2  KH face down
+            3  QD face down
+            4  AS face down
+          5-8  free (4 cards)
+
+        """,
+    }
+  })
+}
