@@ -1,0 +1,82 @@
+// Checks that a list of piles never has more piles than its commas show, and that commas mean
+// nothing anywhere else.
+import ./notation { read_trick }
+import ./starting_order { starting_order }
+
+type Answer = deck(Text) | refused(line: Int)
+
+fn answer(lines: [Text]) -> Answer {
+  trick = read_trick(lines.join("\n")) catch rejection {
+    :bad_line(number, _, _) = rejection else panic("each trick here has a deck and a reveal")
+    return :refused(number)
+  }
+
+  :deck(starting_order(trick))
+}
+
+table Separator | written: Str {
+  space         | " "
+  tab           | "\t"
+  wide          | " \t "
+  comma         | ", "
+  bare_comma    | ","
+  late_comma    | " ,"
+  two_commas    | "\t,, "
+}
+
+type WordCount = Int where 1 <= it <= 3
+type WordCounts = List<WordCount> where 2 <= it.size <= 5
+
+// The trick that's meant has hyphens in its names. One line has spaces in their place.
+test "piles between commas are read as they're meant, or refused" (word_counts: WordCounts) {
+  names = List.filled_by(word_counts.size, pile => {
+    List.filled_by(word_counts[pile], word => "p{pile}w{word}").join("-")
+  })
+
+  list = names.join(each(Separator.all.filter(each => each.written.has(','))).written)
+  var meant: List<Text> = ["deck 9", "deal 8 into {list}", "gather {list}", "reveal AS KH face up"]
+  if each(false, true) { meant.insert(1, "piles {list}") }
+  expect answer(meant) is :deck(_)
+
+  for index, line in meant {
+    if not line.has('-') { continue }
+    var written = copy meant
+    written[index] = line.replace("-", " ")
+    expect answer(written) == :refused(index + 1)
+  }
+}
+
+// A + marks a pile that follows another in a list.
+const marked_trick: List<Text> = [
+  "deck 21",
+  "piles A +B +C +D +E",
+  "cut 4",
+  "turn over 2 to 5",
+  "shuffle top larger top leads",
+  "deal 12 into A +B +C turning each",
+  "lift all from A onto D",
+  "deal 3 from D into A +deck +E",
+  "gather B +deck +D +A onto C",
+  "deal 4 from C into A +B",
+  "gather E +B +A",
+  "reveal AS any \"joker\" KH face up at 2 of C",
+  "reveal the rest face down",
+]
+
+test "commas change nothing, unless they part only some of a list's piles" (gaps: [Separator; 11]) {
+  plain = marked_trick.map(line => line.replace("+", ""))
+  deck = answer(plain)
+  expect deck is :deck(_)
+
+  for index, line in marked_trick {
+    var written = copy plain, commas_in_list = Set<Bool>()
+    written[index].clear()
+    for at, word in line.words().list() {
+      written[index].add("{gaps[at].written}{word.trim_prefix("+")}")
+      if word.starts_with("+") { commas_in_list.add(gaps[at].written.has(',')) }
+    }
+
+    written[index].add(gaps[10].written)
+    expect answer(written) == if commas_in_list.size == 2 { :refused(index + 1) } else { deck }
+  }
+}
