@@ -23,10 +23,15 @@
    the listing by position gives it. The rules above hold for both listings.
 10. `--by-card` changes only how a stack is printed. A trick is refused in the same way with it and
     without it.
+11. A trick with a slip of punctuation, as README.md gives them, prints no deck, with or without a
+    `piles` line or `--by-card`. The slips are:
+    - a list of piles with commas between only some of its names
 
 ## Other rules
 - The cards of `the rest` count toward the 5,000,000 that a trick can reveal.
 - Only the first mistake in a file is reported.
+- A list's commas are checked before its names, so `piles left hand, right hand` is refused for a
+  missing comma, and not for listing `hand` twice.
 - A reveal's cards are checked from the top, once its line has been read and fits its packet. A card
   that its own phase has revealed already, or that's one card too many, is refused for that, even if
   it also clashes with an earlier phase.

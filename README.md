@@ -72,7 +72,11 @@ Refusals and exit codes are the same as without the option.
 
 ## The notation
 A trick is `deck N`, then a list of its piles if you like, then a line for each move and each
-reveal. Capitals don't matter outside quotes, commas count as spaces, and `#` starts a comment.
+reveal. Capitals don't matter outside quotes, commas count as spaces, and `#` starts a comment. But
+a line is refused if its punctuation looks like a slip:
+- **A list of piles has commas between all of its names, or between none.** So `spectator, my hand`
+  is refused in `piles`, `deal` and `gather`. A comma before the first name or after the last
+  doesn't count, so `deal 4 into A B, turning each` is fine.
 
 Picture each packet lying on the table. Its top card is the uppermost, whichever way it faces, and
 is at position 1. A line works on the deck unless it names a pile. A pile is made by putting cards

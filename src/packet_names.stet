@@ -14,13 +14,27 @@ const reserved_words: List<Text> = [
   "top", "turning", "up",
 ]
 
+fn is_name(word: Str) -> Bool {
+  word.get(0) is some(first)
+    and first.is_letter()
+    and word.bytes.all(byte => name_bytes.has(byte))
+    and not reserved_words.any(reserved => word.equals_no_case_ascii(reserved))
+}
+
 // Returns the next word if it could name a packet.
 fn peek_name(words: Words) -> Str? {
   word = try words.peek()
-  is_name = word.get(0) is some(first)
-    and first.is_letter()
-    and word.bytes.all(byte => name_bytes.has(byte))
-  if is_name and not reserved_words.has(word.lower_ascii()) { word } else { none }
+  if is_name(word) { word } else { none }
+}
+
+// Refuses the list of piles that comes next if it's like `spectator, my hand`. Call this before
+// reading the names, or the reason could be about a pile that was never meant, such as `my`.
+fn check_commas(words: Words) {
+  (first, second) = words.find_missing_comma(is_name) else return
+  fail Mistake {
+    message: "only some of these piles have a comma between them: "
+      + "write `{first}, {second}` for two piles, or `{first}-{second}` for one",
+  }
 }
 
 // piles NAME...
@@ -35,6 +49,7 @@ fn Reader.read_pile_list(edit self, edit words: Words) {
     fail Mistake { message: "piles are listed only once, straight after the deck's size" }
   }
 
+  check_commas(words)
   var names = Set<Text>()
   while names.is_empty() or words.peek() is not none {
     if words.is_at("deck") {

@@ -97,3 +97,11 @@ test "a listed pile doesn't exist until a move makes it" {
   expect refusal(dealt, each("gather A B C", "cut 0 of C")) == "there's no pile C"
   expect refusal(dealt, "gather A B onto C") is none
 }
+
+test "a name of two words is refused for its missing comma, and not for one of its words" {
+  earlier_lines = "deck 8\npiles left-hand right-hand\ndeal 4 into left-hand right-hand"
+  reason = "only some of these piles have a comma between them: "
+    + "write `left, hand` for two piles, or `left-hand` for one"
+  expect refusal("deck 8", "piles left hand, right hand") == reason
+  expect refusal(earlier_lines, "{each("deal 2 into", "gather")} left hand, right hand") == reason
+}

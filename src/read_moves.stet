@@ -114,6 +114,7 @@ fn Reader.read_deal(edit self, edit words: Words) {
 
   (source, count) = @read_cards_taken(edit words)
   words.keyword("into")
+  check_commas(words)
   var piles: List<Packet> = [@read_destination(edit words)]
   while peek_name(words) is not none { piles.push(@read_destination(edit words)) }
   is_turning = words.accept("turning")
@@ -137,6 +138,7 @@ fn Reader.read_lift(edit self, edit words: Words) {
 fn Reader.read_gather(edit self, edit words: Words) {
   claim if succeeds { nothing_was_refused() }
 
+  check_commas(words)
   first = @read_packet(edit words)
   var piles: List<Packet> = [first.packet]
   while peek_name(words) is not none { piles.push(@read_packet(edit words).packet) }

@@ -7,7 +7,8 @@ pub data Mistake { message: Text }
 const separators = ascii_set(" \t,")
 const word_ends = ascii_set(" \t,#\"")
 
-pub type Words { words: List<Str>, position: Size = 0 }
+type Word { text: Str, follows_comma: Bool }
+pub type Words { words: List<Word>, position: Size = 0 }
 
 // Spaces and commas separate words, and # starts a comment. A name in quotes is one word, which
 // keeps its quotes.
@@ -18,9 +19,9 @@ pub fn Words.new(line: Str) -> Words {
     }
   }
 
-  var scanner = scan.new(line), words = List<Str>()
+  var scanner = scan.new(line), words = List<Word>()
   loop {
-    scanner.skip_while(separators)
+    gap = scanner.eat_while(separators)
     if scanner.is_at_end() or scanner.eat("#") { return Words { words } }
     start = scanner.offset()
     if scanner.eat("\"") {
@@ -30,7 +31,7 @@ pub fn Words.new(line: Str) -> Words {
       _ = scanner.eat_until_one_of(word_ends)
     }
 
-    words.push(scanner.text_since(start))
+    words.push(Word { text: scanner.text_since(start), follows_comma: gap.has(',') })
   }
 }
 
@@ -40,7 +41,7 @@ fn is_unusual_line_break(char: Char) -> Bool {
   char is '\r' | '\u{b}' | '\u{c}' | '\u{85}' | '\u{2028}' | '\u{2029}'
 }
 
-pub fn Words.peek(self) -> Str? { @words.get(@position) }
+pub fn Words.peek(self) -> Str? { @words.get(@position)?.text }
 
 pub fn Words.skip(edit self) { @position += 1 }
 
@@ -67,7 +68,7 @@ pub fn Words.is_at_number(self) -> Bool {
 // Reads a whole number. `what` describes it, in case something else comes next.
 pub fn Words.number(edit self, what: Str) -> Size {
   if not @is_at_number() { fail @expected(what) }
-  word = @words[@position]
+  word = @words[@position].text
   number = word.to_int() else fail too_large(word)
   size = Size.of(number) else fail too_large(word)
   @skip()
@@ -75,6 +76,24 @@ pub fn Words.number(edit self, what: Str) -> Size {
 }
 
 fn too_large(digits: Str) -> Mistake { Mistake { message: "{digits} is too large a number" } }
+
+// Looks at the list that comes next, which ends at the first word that isn't an item. If it has
+// commas between only some of its items, returns the first two neighbors that have none.
+pub fn Words.find_missing_comma(self, is_item: fn(Str) -> Bool) -> (Str, Str)? {
+  var has_comma = false, without_comma: (Str, Str)? = none
+  for index in @position..@words.size {
+    word = @words[index]
+    if not is_item(word.text) { break }
+    if index == @position { continue }
+    if word.follows_comma {
+      has_comma = true
+    } else if without_comma is none {
+      without_comma = (@words[index - 1].text, word.text)
+    }
+  }
+
+  if has_comma { without_comma } else { none }
+}
 
 pub fn Words.end(self) {
   if @peek() is not none { fail @expected("the end of the line") }

@@ -1,10 +1,12 @@
+fn split(line: Str) -> List<Text> { Words.new(line).words.map(word => copy word.text) }
+
 test "a line is split at spaces and commas, up to its comment" {
-  expect Words.new("  reveal\tAS,KH , 2C# the end").words == ["reveal", "AS", "KH", "2C"]
-  expect Words.new(each("", " ", "# cut \"5")).words.is_empty()
+  expect split("  reveal\tAS,KH , 2C# the end") == ["reveal", "AS", "KH", "2C"]
+  expect split(each("", " ", "# cut \"5")).is_empty()
 }
 
 test "a name in quotes is one word" {
-  expect Words.new(`a "joker, #2" b`).words == ["a", `"joker, #2"`, "b"]
+  expect split(`a "joker, #2" b`) == ["a", `"joker, #2"`, "b"]
   expect Words.new(`a "joker`) fails Mistake { message: "a quote isn't closed" }
 }
 
