@@ -323,3 +323,38 @@ test "a comma that isn't between two piles of a list is still a space" with scen
     }
   })
 }
+
+test "numbering a pile with # doesn't lose the rest of the line" with scenarios {
+  reason = "the `#` after `hand` would hide the rest of the line: "
+    + "leave it out, as in `hand1`, or put a space on each side of it to start a comment"
+  with_tool(() => {
+    touching = "deck 8\npiles hand#1 hand#2\ndeal 4 into hand#1 hand#2\n"
+    expect_refused(touching + "reveal AS face up of hand#1\n", 2, reason)
+    spaced = "deck 8\n#1 opener\ndeal 4 into hand #1 hand #2\n"
+    expect_refused(spaced + "reveal AS face up of hand #1\n", 3, reason)
+  })
+}
+
+test "a # still starts a comment, or is part of a name in quotes" with scenarios {
+  input = """
+      #1 opener
+    deck 6 #six cards
+    cut 1 # 1st cut, for hand#1 and "a"b
+    cut 1,# again
+    reveal "card#1","card #2"\tKH face up
+
+    """
+  with_tool(() => {
+    expect run_command("-", input: input) == CommandResult {
+      stdout: """
+        Starting order, from the top of the deck:
+          1-2  free (2 cards)
+            3  "card#1" face up
+            4  "card #2" face up
+            5  KH face up
+            6  free
+
+        """,
+    }
+  })
+}
