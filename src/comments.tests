@@ -38,3 +38,26 @@ test "no comment hides a line, wherever it is" (before: Text, space: Space, afte
   comment = "{before}{Char.of(u32(space)) else panic("a space is a character")}{after}"
   expect_nothing_hidden(each(0..lines.size), comment.replace("\n", ""), each("\n", "\r\n"))
 }
+
+// Each of these sets a comment apart from the words before it, whatever the comment says.
+const clear_openings: List<Text> = [" # ", "\t#\t", ",# ", " #,", " ##", " #/", " #:", " #a", " #²"]
+
+test "a comment changes nothing if it's set apart, or is alone on its line" (drawn: Text) {
+  comment =
+    drawn.char_list().filter(char => not may_start_a_line(char)).map(char => "{char}").join("")
+  deck = starting_order(read_trick(lines.join("\n")))
+  var openings = clear_openings + ["#", "# ", "#a", "#1", ",#1", "\t#1"]
+  for digit in 0..=9 { openings.push(" #{digit}") }
+
+  index = each(0..lines.size)
+  for opening in openings {
+    var commented = copy lines
+    commented[index].add(opening + comment)
+    text = commented.join("\n")
+    if clear_openings.has(opening) or lines[index].is_empty() {
+      expect starting_order(read_trick(text)) == deck
+    } else {
+      expect read_trick(text) fails :bad_line(number, _, _) and number == index + 1
+    }
+  }
+}

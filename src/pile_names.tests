@@ -105,3 +105,13 @@ test "a name of two words is refused for its missing comma, and not for one of i
   expect refusal("deck 8", "piles left hand, right hand") == reason
   expect refusal(earlier_lines, "{each("deal 2 into", "gather")} left hand, right hand") == reason
 }
+
+// There's a pile `hand`, so a line that's cut short at its # could pass for a whole one.
+test "a numbered pile is never taken for the pile without its number" (number: u16) {
+  name = "hand{each("#", " #", "\t#", ", #", "# ", "#no")}{number}"
+  listed = each("", "piles A hand\n")
+  expect refusal("deck 8", "piles A {name}") is not none
+  for line in lines_with_a_pile {
+    expect refusal("deck 8\n{listed}lift 2 onto hand", line.replace("@", name)) is not none
+  }
+}
