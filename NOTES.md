@@ -26,6 +26,7 @@
 11. A trick with a slip of punctuation, as README.md gives them, prints no deck, with or without a
     `piles` line or `--by-card`. The slips are:
     - a list of piles with commas between only some of its names
+    - a first `#` outside quotes that comes after a word, and touches it or has a digit next
 
 ## Other rules
 - The cards of `the rest` count toward the 5,000,000 that a trick can reveal.

@@ -77,6 +77,9 @@ a line is refused if its punctuation looks like a slip:
 - **A list of piles has commas between all of its names, or between none.** So `spectator, my hand`
   is refused in `piles`, `deal` and `gather`. A comma before the first name or after the last
   doesn't count, so `deal 4 into A B, turning each` is fine.
+- **A comment's `#` can't touch the word before it, or have a digit straight after it.** So `hand#1`,
+  `hand #1` and `cut 5# note` are refused: write `hand1` or `cut 5 # note`. A line that's only a
+  comment, such as `#1 opener`, is fine, and so is any `#` in quotes or later in a comment.
 
 Picture each packet lying on the table. Its top card is the uppermost, whichever way it faces, and
 is at position 1. A line works on the deck unless it names a pile. A pile is made by putting cards

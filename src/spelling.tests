@@ -73,7 +73,7 @@ fn Style.line(self, plain: Str) -> Text {
     if @is_upper_case and not word.starts_with("\"") { word.upper_ascii() } else { copy word }
   })
 
-  words.join(separator) + if @has_comment { "# of a, \"cut 1" } else { "" }
+  words.join(separator) + if @has_comment { " # of a, \"cut 1" } else { "" }
 }
 
 fn Style.naming(self, preposition: Str, pile: Pile) -> Text {

@@ -22,7 +22,14 @@ pub fn Words.new(line: Str) -> Words {
   var scanner = scan.new(line), words = List<Word>()
   loop {
     gap = scanner.eat_while(separators)
-    if scanner.is_at_end() or scanner.eat("#") { return Words { words } }
+    if scanner.is_at_end() { break }
+    if scanner.eat("#") {
+      // After a word, this could be meant as part of a name, as in `hand#1` or `hand #1`.
+      is_unclear = gap.is_empty() or scanner.peek() is some('0'..='9')
+      if is_unclear and words.last() is some(last) { fail unclear_comment(last.text) }
+      break
+    }
+
     start = scanner.offset()
     if scanner.eat("\"") {
       _ = scanner.eat_until('"')
@@ -32,6 +39,15 @@ pub fn Words.new(line: Str) -> Words {
     }
 
     words.push(Word { text: scanner.text_since(start), follows_comma: gap.has(',') })
+  }
+
+  Words { words }
+}
+
+fn unclear_comment(last_word: Str) -> Mistake {
+  Mistake {
+    message: "the `#` after `{last_word}` would hide the rest of the line: "
+      + "leave it out, as in `hand1`, or put a space on each side of it to start a comment",
   }
 }
 
