@@ -358,3 +358,11 @@ test "a # still starts a comment, or is part of a name in quotes" with scenarios
     }
   })
 }
+
+test "a name with quotes inside it isn't taken as three cards" with scenarios {
+  reason = "`\"signed \"` touches `AS`: "
+    + "put a space between them, or if they're one name, leave out the quotes inside it"
+  with_tool(() => {
+    expect_refused("deck 4\nreveal \"signed \"AS\" card\" KH face up\n", 2, reason)
+  })
+}
