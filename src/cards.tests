@@ -101,3 +101,40 @@ test "different cards are told apart, and each is printed as it should be" (
     expect_each_card_once((card, first), (other, second), is_one_line)
   }
 }
+
+// The ways to write one card of a row. Each card has its own number in place of the @.
+table Form      | written: Str {
+  plain         | "@H"
+  unnamed       | "any"
+  quoted        | `"@H"`
+  punctuated    | `" card, #@ "`
+  quotes_first  | `""@H" signed"`
+  quotes_inside | `"signed@ "@H" card@"`
+  quotes_last   | `"signed "@H""`
+  doubled_quote | `"@"" nail@"`
+}
+
+table Gap | written: Str {
+  space   | " "
+  tab     | "\t"
+  comma   | ","
+  missing | ""
+}
+
+type Row = List<(Form, Gap)> where 1 <= it.size <= 3
+
+test "a row has one position for each card that's written, or is refused" (row: Row) {
+  first_gap = each(Gap.all)
+  var line = "reveal{first_gap.written}", is_clear = first_gap != :missing
+  for index, (form, gap) in row {
+    line.add(form.written.replace("@", "{index + 2}") + gap.written)
+    if gap == :missing or form.written.count("\"") > 2 { is_clear = false }
+  }
+
+  text = "deck 9\n{line}face up"
+  if is_clear {
+    expect read_trick(text).reveals.count == row.size
+  } else {
+    expect read_trick(text) fails :bad_line(2, _, _)
+  }
+}
