@@ -27,12 +27,14 @@
     `piles` line or `--by-card`. The slips are:
     - a list of piles with commas between only some of its names
     - a first `#` outside quotes that comes after a word, and touches it or has a digit next
+    - a name in quotes that touches another word or name
 
 ## Other rules
 - The cards of `the rest` count toward the 5,000,000 that a trick can reveal.
 - Only the first mistake in a file is reported.
 - A list's commas are checked before its names, so `piles left hand, right hand` is refused for a
   missing comma, and not for listing `hand` twice.
+- A quote that isn't closed is refused for that, even if a name in quotes also touches a word.
 - A reveal's cards are checked from the top, once its line has been read and fits its packet. A card
   that its own phase has revealed already, or that's one card too many, is refused for that, even if
   it also clashes with an earlier phase.

@@ -80,6 +80,8 @@ a line is refused if its punctuation looks like a slip:
 - **A comment's `#` can't touch the word before it, or have a digit straight after it.** So `hand#1`,
   `hand #1` and `cut 5# note` are refused: write `hand1` or `cut 5 # note`. A line that's only a
   comment, such as `#1 opener`, is fine, and so is any `#` in quotes or later in a comment.
+- **A name in quotes can't touch another word or name.** A space, a tab or a comma has to come
+  between them. So `"signed "AS" card"` is refused: write `"signed AS card"`.
 
 Picture each packet lying on the table. Its top card is the uppermost, whichever way it faces, and
 is at position 1. A line works on the deck unless it names a pile. A pile is made by putting cards

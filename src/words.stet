@@ -11,7 +11,7 @@ type Word { text: Str, follows_comma: Bool }
 pub type Words { words: List<Word>, position: Size = 0 }
 
 // Spaces and commas separate words, and # starts a comment. A name in quotes is one word, which
-// keeps its quotes.
+// keeps its quotes and can't touch another.
 pub fn Words.new(line: Str) -> Words {
   if line.trim().chars.any(is_unusual_line_break) {
     fail Mistake {
@@ -19,7 +19,7 @@ pub fn Words.new(line: Str) -> Words {
     }
   }
 
-  var scanner = scan.new(line), words = List<Word>()
+  var scanner = scan.new(line), words = List<Word>(), touching: (Str, Str)? = none
   loop {
     gap = scanner.eat_while(separators)
     if scanner.is_at_end() { break }
@@ -38,10 +38,24 @@ pub fn Words.new(line: Str) -> Words {
       _ = scanner.eat_until_one_of(word_ends)
     }
 
-    words.push(Word { text: scanner.text_since(start), follows_comma: gap.has(',') })
+    text = scanner.text_since(start)
+    if gap.is_empty() and touching is none and words.last() is some(last) {
+      touching = (last.text, text)
+    }
+
+    words.push(Word { text, follows_comma: gap.has(',') })
   }
 
+  // This waits until the end, since a lost quote also makes words touch, and is the better reason.
+  if touching is some((first, second)) { fail touching_words(first, second) }
   Words { words }
+}
+
+fn touching_words(first: Str, second: Str) -> Mistake {
+  Mistake {
+    message: "`{first}` touches `{second}`: "
+      + "put a space between them, or if they're one name, leave out the quotes inside it",
+  }
 }
 
 fn unclear_comment(last_word: Str) -> Mistake {

@@ -17,6 +17,17 @@ test "a name in quotes is one word" {
   expect Words.new(`a "joker`) fails Mistake { message: "a quote isn't closed" }
 }
 
+test "a name in quotes can't touch a word on either side" {
+  (first, second) = each((`"a"`, "b"), ("a", `"b"`), (`"a"`, `"b"`))
+  expect split("{first}{each(" ", "\t", ",")}{second}") == [first, second]
+  expect split("{first}{second}") fails Mistake { message }
+    and message.starts_with("`{first}` touches `{second}`")
+}
+
+test "a lost quote is refused as that, though it also makes words touch" {
+  expect split(`"red joker "black joker"`) fails Mistake { message: "a quote isn't closed" }
+}
+
 test "keywords may be in either case" {
   var words = Words.new("Turn OVER")
   expect not words.accept("cut") and words.accept("turn")
