@@ -1,10 +1,7 @@
 # Notes
 
 ## Open questions
-- How should `--by-card` show a position that's revealed only by `any` or `the rest`? Its ticket
-  gives lines only to named cards, and calls what's left over free. But such a card has to face one
-  way, so that would break rules 1 and 2. For now these positions get lines of their own after the
-  named cards, as in `any card at 5-6, face down`, and aren't counted as free.
+None.
 
 ## Rules that must always hold
 1. If I stack the deck as printed and do my moves, I get every reveal at its moment, with every card

@@ -126,6 +126,11 @@ cards of their own, so a trick that reveals both `AS` and `"ace of spades"` asks
 **Only the ordinary space counts as a space,** so `"red joker"` with a no-break space, as pasted
 from a web page, looks the same and is another card.
 
+**Some slips can't be told from a sound line,** so they get a stack for the trick as it's written:
+- A pile's name is one word, so `spectator my hand` is three piles. Write `my-hand`.
+- A reveal that names no pile is about the deck, even while piles are on the table.
+- `as` among a reveal's cards is the ace of spades, so `reveal KH as face up` shows two cards.
+
 ## Routines with several reveals
 Moves may follow a reveal, and you get one stack for the whole routine. This one has two phases, and
 is examples/aces-then-flush.trick:
@@ -229,6 +234,7 @@ src/listing.stet, src/by_card.stet):
 - That a well-written trick is accepted. A line can be refused as it's read, as for an empty packet,
   a reveal that runs past the end of its packet or `face-up` as a name, and it isn't proved that
   only bad lines are.
+- That the three slips of punctuation are refused.
 - That a reveal moves no card, and only a move ends a phase.
 - That listing the piles never changes the printed deck.
 - What a refusal says: the line that it names, its wording, and a clash's reason, card and place.
@@ -238,7 +244,9 @@ src/rehearsal.tests checks the reading and the refusals against a separate pair 
 one card at a time. It tries each form of move and reveal in several spellings, each form of move
 between two phases, and generated tricks on decks of up to 120 cards, with and without a list of
 piles. It also checks the listing by card against a search of the listing by position.
-src/cards.tests draws spellings of cards, and src/comments.tests tries every character in a comment.
+src/cards.tests draws spellings of cards and rows with stray quotes, and src/commas.tests draws the
+separators of each kind of line. src/comments.tests tries every character in a comment, and ways of
+starting one, and src/pile_names.tests tries a numbered pile in each place.
 
 **Crashes.** Reading and planning are proved to end, and the program's own indexes and arithmetic
 are proved not to fail. Four things are checked at run time instead: that a count of a line's words

@@ -244,13 +244,15 @@ test "by card, the free positions of the largest deck are counted" with scenario
 }
 
 test "by card, the cards of `any` and `the rest` keep their facings" with scenarios {
-  input = """
+  by_rest = """
     deck 8
     lift 5 onto A
     reveal "red joker" any AS face up of A
     reveal the rest of A face down
 
     """
+  by_any = "deck 8\nreveal \"red joker\" any AS face up\nreveal any any face down at 4\n"
+  input = each(by_rest, by_any)
   with_tool(() => {
     expect run_command("--by-card -", input: input) == by_card([
       "  AS at 3, face up",

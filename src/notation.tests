@@ -212,3 +212,10 @@ test "the rest of a vast deck is refused before it fills memory" {
         == "line 2, `reveal the rest face up`: a trick can reveal at most 5,000,000 cards"
   }
 }
+
+test "what a line can't settle is taken as it's written" {
+  expect outcome("deck 8; deal 6 into spectator my hand; reveal AS face up of spectator")
+    == "4 AS up"
+  expect outcome("deck 8; deal 6 into A B; reveal AS face up") == "7 AS up"
+  expect outcome("deck 4; reveal KH as face up at bottom") == "3 KH up, 4 AS up"
+}
