@@ -18,7 +18,7 @@ fn is_name(word: Str) -> Bool {
   word.get(0) is some(first)
     and first.is_letter()
     and word.bytes.all(byte => name_bytes.has(byte))
-    and not reserved_words.any(reserved => word.equals_no_case_ascii(reserved))
+    and not reserved_words.has(word.lower_ascii())
 }
 
 // Returns the next word if it could name a packet.

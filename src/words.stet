@@ -110,6 +110,9 @@ fn too_large(digits: Str) -> Mistake { Mistake { message: "{digits} is too large
 // Looks at the list that comes next, which ends at the first word that isn't an item. If it has
 // commas between only some of its items, returns the first two neighbors that have none.
 pub fn Words.find_missing_comma(self, is_item: fn(Str) -> Bool) -> (Str, Str)? {
+  // Most lines have no comma at all, which is quicker to see than where the list ends.
+  if not @words.any(word => word.follows_comma) { return none }
+
   var has_comma = false, without_comma: (Str, Str)? = none
   for index in @position..@words.size {
     word = @words[index]
