@@ -61,6 +61,18 @@ expect_listing '  1-999999  free (999999 cards)' '   1000000  AS face up'
 { cat dealt; echo 'gather p1 onto p0'; } > trick
 expect_refusal 'line 4, `gather p1 onto p0`' "pile p0 isn't listed in the \`piles\` line"
 
+# One missing comma is noticed at the end of a million piles.
+{ echo 'deck 1000000'; printf 'deal all into'; piles | tr ' ' ','; } > dealt
+{ cat dealt; echo 'reveal AS face up of p1000000'; } > trick
+expect_listing '  1-999999  free (999999 cards)' '   1000000  AS face up'
+
+{ sed 's/,p1000000$/ p1000000/' dealt; echo 'reveal AS face up of p1'; } > trick
+code=0
+"$PROGRAM" trick > out 2> err || code=$?
+[ "$code" = 1 ]
+[ ! -s out ]
+grep -q '^cardstack: line 2, ' err
+
 # The first of a million named cards is still known in another spelling.
 {
   echo 'deck 1000001'
