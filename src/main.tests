@@ -10,6 +10,9 @@ const stack = """
 
   """
 
+const four_aces: [u8] = embed "../examples/four-aces.trick"
+const aces_then_flush: [u8] = embed "../examples/aces-then-flush.trick"
+
 fn with_tool(scene: fn()) {
   scenarios.run(main, autostart: false, files: [("trick", trick)], scene)
 }
@@ -17,6 +20,20 @@ fn with_tool(scene: fn()) {
 fn failure(exit_code: u8, message: Str) -> CommandResult {
   CommandResult { exit_code, stderr: "cardstack: {message}\n" }
 }
+
+fn by_card(lines: [Str]) -> CommandResult {
+  CommandResult { stdout: "Starting order, by card:\n{lines.join("\n")}\n" }
+}
+
+// The line is refused by name, whichever listing was asked for.
+fn expect_refused(input: Str, number: Int, reason: Str) {
+  for args in ["-", "--by-card -"] {
+    expect run_command(args, input: input)
+      == failure(1, "line {number}, `{input.lines()[number - 1]}`: {reason}")
+  }
+}
+
+// Input, output and exit codes
 
 test "a trick is read from a file or from standard input" with scenarios {
   with_tool(() => {
@@ -53,56 +70,7 @@ test "a reader that goes away ends the tool with 141" with scenarios {
   })
 }
 
-test "a list of piles catches a slip of the pen" with scenarios {
-  with_tool(() => {
-    slip = "deck 8\npiles A B\ndeal 4 into A B\ngather A B onto dekc\nreveal AS face up\n"
-    expect run_command("-", input: slip)
-      == failure(1, "line 4, `gather A B onto dekc`: pile dekc isn't listed in the `piles` line")
-
-    meant = "deck 8\n\n# my piles\nPiles a, B, spare\ndeal 4 into A b\ngather A B onto deck\n"
-    expect run_command("-", input: meant + "reveal AS face up\n") == CommandResult {
-      stdout: """
-        Starting order, from the top of the deck:
-          1-2  free (2 cards)
-            3  AS face up
-          4-8  free (5 cards)
-
-        """,
-    }
-  })
-}
-
-test "each packet has its own rest, and a card has its proper spelling" with scenarios {
-  input = """
-    deck 6
-    deal 2 into A
-    reveal " th " "Red Joker" face up of A
-    reveal the rest of A face down
-    reveal AS "ace of spades" face up
-    reveal the rest face down
-
-    """
-  with_tool(() => {
-    expect run_command("-", input: input) == CommandResult {
-      stdout: """
-        Starting order, from the top of the deck:
-            1  "Red Joker" face up
-            2  10H face up
-            3  AS face up
-            4  "ace of spades" face up
-          5-6  any card face down (2 cards)
-
-        """,
-    }
-
-    expect run_command("-", input: input + "reveal the rest of a face down\n") == failure(
-      1,
-      "line 7, `reveal the rest of a face down`: the rest of pile a is already revealed",
-    )
-  })
-}
-
-const four_aces: [u8] = embed "../examples/four-aces.trick"
+// The examples in README.md
 
 test "the examples in README.md" with scenarios {
   with_tool(() => {
@@ -127,8 +95,6 @@ test "the examples in README.md" with scenarios {
     )
   })
 }
-
-const aces_then_flush: [u8] = embed "../examples/aces-then-flush.trick"
 
 test "the routine of two phases in README.md gets one stack, or is told what clashes"
     with scenarios {
@@ -165,9 +131,140 @@ test "the routine of two phases in README.md gets one stack, or is told what cla
   })
 }
 
-fn by_card(lines: [Str]) -> CommandResult {
-  CommandResult { stdout: "Starting order, by card:\n{lines.join("\n")}\n" }
+// Piles
+
+test "a list of piles catches a slip of the pen" with scenarios {
+  with_tool(() => {
+    slip = "deck 8\npiles A B\ndeal 4 into A B\ngather A B onto dekc\nreveal AS face up\n"
+    expect run_command("-", input: slip)
+      == failure(1, "line 4, `gather A B onto dekc`: pile dekc isn't listed in the `piles` line")
+
+    meant = "deck 8\n\n# my piles\nPiles a, B, spare\ndeal 4 into A b\ngather A B onto deck\n"
+    expect run_command("-", input: meant + "reveal AS face up\n") == CommandResult {
+      stdout: """
+        Starting order, from the top of the deck:
+          1-2  free (2 cards)
+            3  AS face up
+          4-8  free (5 cards)
+
+        """,
+    }
+  })
 }
+
+// Reveals
+
+test "each packet has its own rest, and a card has its proper spelling" with scenarios {
+  input = """
+    deck 6
+    deal 2 into A
+    reveal " th " "Red Joker" face up of A
+    reveal the rest of A face down
+    reveal AS "ace of spades" face up
+    reveal the rest face down
+
+    """
+  with_tool(() => {
+    expect run_command("-", input: input) == CommandResult {
+      stdout: """
+        Starting order, from the top of the deck:
+            1  "Red Joker" face up
+            2  10H face up
+            3  AS face up
+            4  "ace of spades" face up
+          5-6  any card face down (2 cards)
+
+        """,
+    }
+
+    expect run_command("-", input: input + "reveal the rest of a face down\n") == failure(
+      1,
+      "line 7, `reveal the rest of a face down`: the rest of pile a is already revealed",
+    )
+  })
+}
+
+// Punctuation
+
+test "a pile's name of two words isn't taken as two piles" with scenarios {
+  reason = "only some of these piles have a comma between them: "
+    + "write `my, hand` for two piles, or `my-hand` for one"
+  shown = "reveal AS face up of spectator\n"
+  with_tool(() => {
+    listed = "deck 8\npiles spectator, my hand\ndeal 6 into spectator, my hand\n"
+    expect_refused(listed + shown, 2, reason)
+    expect_refused("deck 8\ncut 1\ndeal 6 into my hand ,spectator\n" + shown, 3, reason)
+  })
+}
+
+test "a comma that isn't between two piles of a list is still a space" with scenarios {
+  input = """
+    deck 8
+    piles, spectator my-hand spare,
+    deal 4 into spectator my-hand, turning each
+    gather my-hand , spectator,deck onto spare
+    reveal AS, KH QD face up of spare
+
+    """
+  with_tool(() => {
+    expect run_command("-", input: input) == CommandResult {
+      stdout: """
+        Starting order, from the top of the deck:
+            1  free
+            2  KH face down
+            3  QD face down
+            4  AS face down
+          5-8  free (4 cards)
+
+        """,
+    }
+  })
+}
+
+test "numbering a pile with # doesn't lose the rest of the line" with scenarios {
+  reason = "the `#` after `hand` would hide the rest of the line: "
+    + "leave it out, as in `hand1`, or put a space on each side of it to start a comment"
+  with_tool(() => {
+    touching = "deck 8\npiles hand#1 hand#2\ndeal 4 into hand#1 hand#2\n"
+    expect_refused(touching + "reveal AS face up of hand#1\n", 2, reason)
+    spaced = "deck 8\n#1 opener\ndeal 4 into hand #1 hand #2\n"
+    expect_refused(spaced + "reveal AS face up of hand #1\n", 3, reason)
+  })
+}
+
+test "a # still starts a comment, or is part of a name in quotes" with scenarios {
+  input = """
+      #1 opener
+    deck 6 #six cards
+    cut 1 # 1st cut, for hand#1 and "a"b
+    cut 1,# again
+    reveal "card#1","card #2"\tKH face up
+
+    """
+  with_tool(() => {
+    expect run_command("-", input: input) == CommandResult {
+      stdout: """
+        Starting order, from the top of the deck:
+          1-2  free (2 cards)
+            3  "card#1" face up
+            4  "card #2" face up
+            5  KH face up
+            6  free
+
+        """,
+    }
+  })
+}
+
+test "a name with quotes inside it isn't taken as three cards" with scenarios {
+  reason = "`\"signed \"` touches `AS`: "
+    + "put a space between them, or if they're one name, leave out the quotes inside it"
+  with_tool(() => {
+    expect_refused("deck 4\nreveal \"signed \"AS\" card\" KH face up\n", 2, reason)
+  })
+}
+
+// The listing by card
 
 test "--by-card may come before or after the file, or the dash" with scenarios {
   with_tool(() => {
@@ -180,6 +277,25 @@ test "--by-card may come before or after the file, or the dash" with scenarios {
       "  AS at 44, face down",
       "The other 48 positions are free.",
     ])
+  })
+}
+
+test "--by-card changes no refusal and no exit code" with scenarios {
+  with_tool(() => {
+    expect run_command(
+      "--by-card -",
+      input: "deck 4\nreveal AS face up\ncut 1\nreveal AS face up\n",
+    )
+      == failure(
+        1,
+        "line 4, `reveal AS face up`: AS, from line 2, is now at position 4 of the deck",
+      )
+    for input in ["", "deck 5", "deck 5\ncut 6\nreveal AS face up"] {
+      expect run_command("--by-card -", input: input) == run_command("-", input: input)
+    }
+
+    expect run_command("--by-card missing") == run_command("missing")
+    expect run_command("--by-card").exit_code == 2
   })
 }
 
@@ -261,110 +377,5 @@ test "by card, the cards of `any` and `the rest` keep their facings" with scenar
       "  any card at 4-5, face down",
       "The other 3 positions are free.",
     ])
-  })
-}
-
-test "--by-card changes no refusal and no exit code" with scenarios {
-  with_tool(() => {
-    expect run_command(
-      "--by-card -",
-      input: "deck 4\nreveal AS face up\ncut 1\nreveal AS face up\n",
-    )
-      == failure(
-        1,
-        "line 4, `reveal AS face up`: AS, from line 2, is now at position 4 of the deck",
-      )
-    for input in ["", "deck 5", "deck 5\ncut 6\nreveal AS face up"] {
-      expect run_command("--by-card -", input: input) == run_command("-", input: input)
-    }
-
-    expect run_command("--by-card missing") == run_command("missing")
-    expect run_command("--by-card").exit_code == 2
-  })
-}
-
-// The line is refused by name, whichever listing was asked for.
-fn expect_refused(input: Str, number: Int, reason: Str) {
-  for args in ["-", "--by-card -"] {
-    expect run_command(args, input: input)
-      == failure(1, "line {number}, `{input.lines()[number - 1]}`: {reason}")
-  }
-}
-
-test "a pile's name of two words isn't taken as two piles" with scenarios {
-  reason = "only some of these piles have a comma between them: "
-    + "write `my, hand` for two piles, or `my-hand` for one"
-  shown = "reveal AS face up of spectator\n"
-  with_tool(() => {
-    listed = "deck 8\npiles spectator, my hand\ndeal 6 into spectator, my hand\n"
-    expect_refused(listed + shown, 2, reason)
-    expect_refused("deck 8\ncut 1\ndeal 6 into my hand ,spectator\n" + shown, 3, reason)
-  })
-}
-
-test "a comma that isn't between two piles of a list is still a space" with scenarios {
-  input = """
-    deck 8
-    piles, spectator my-hand spare,
-    deal 4 into spectator my-hand, turning each
-    gather my-hand , spectator,deck onto spare
-    reveal AS, KH QD face up of spare
-
-    """
-  with_tool(() => {
-    expect run_command("-", input: input) == CommandResult {
-      stdout: """
-        Starting order, from the top of the deck:
-            1  free
-            2  KH face down
-            3  QD face down
-            4  AS face down
-          5-8  free (4 cards)
-
-        """,
-    }
-  })
-}
-
-test "numbering a pile with # doesn't lose the rest of the line" with scenarios {
-  reason = "the `#` after `hand` would hide the rest of the line: "
-    + "leave it out, as in `hand1`, or put a space on each side of it to start a comment"
-  with_tool(() => {
-    touching = "deck 8\npiles hand#1 hand#2\ndeal 4 into hand#1 hand#2\n"
-    expect_refused(touching + "reveal AS face up of hand#1\n", 2, reason)
-    spaced = "deck 8\n#1 opener\ndeal 4 into hand #1 hand #2\n"
-    expect_refused(spaced + "reveal AS face up of hand #1\n", 3, reason)
-  })
-}
-
-test "a # still starts a comment, or is part of a name in quotes" with scenarios {
-  input = """
-      #1 opener
-    deck 6 #six cards
-    cut 1 # 1st cut, for hand#1 and "a"b
-    cut 1,# again
-    reveal "card#1","card #2"\tKH face up
-
-    """
-  with_tool(() => {
-    expect run_command("-", input: input) == CommandResult {
-      stdout: """
-        Starting order, from the top of the deck:
-          1-2  free (2 cards)
-            3  "card#1" face up
-            4  "card #2" face up
-            5  KH face up
-            6  free
-
-        """,
-    }
-  })
-}
-
-test "a name with quotes inside it isn't taken as three cards" with scenarios {
-  reason = "`\"signed \"` touches `AS`: "
-    + "put a space between them, or if they're one name, leave out the quotes inside it"
-  with_tool(() => {
-    expect_refused("deck 4\nreveal \"signed \"AS\" card\" KH face up\n", 2, reason)
   })
 }
