@@ -42,6 +42,24 @@ test "a trick is read from a file or from standard input" with scenarios {
   })
 }
 
+test "a trick may have a byte-order mark, and end its lines with CR LF" with scenarios {
+  input = "\u{feff}deck 10\r\nturn over bottom 3\r\nturn over 4 to 9\r\n"
+    + "reveal AS KH QD face up at 4\r\n"
+  with_tool(() => {
+    expect run_command("-", input: input) == CommandResult {
+      stdout: """
+        Starting order, from the top of the deck:
+          1-6  free (6 cards)
+            7  QD face down
+            8  free
+            9  AS face up
+           10  KH face up
+
+        """,
+    }
+  })
+}
+
 test "a refused trick prints no deck" with scenarios {
   with_tool(() => {
     expect run_command("-", input: "deck 5\ncut 6\nreveal AS face up")
@@ -56,6 +74,7 @@ test "a refused trick prints no deck" with scenarios {
 test "a file that can't be read is reported" with scenarios {
   with_tool(() => {
     expect run_command("missing") == failure(2, "\"missing\": no such file or folder")
+    expect run_command("missing.trick") == failure(2, "\"missing.trick\": no such file or folder")
     write_file("binary", [u8(0xff)])
     expect run_command("binary") == failure(2, "the trick isn't UTF-8 text")
     expect run_command("").exit_code == 2
@@ -152,6 +171,37 @@ test "a list of piles catches a slip of the pen" with scenarios {
   })
 }
 
+test "piles are dealt from, lifted onto and gathered under the deck" with scenarios {
+  input = """
+    deck 7
+    lift 3 onto A
+    deal all from A into B C
+    lift all from C onto B
+    gather deck A B
+    reveal AS KH face up at bottom
+
+    """
+  with_tool(() => {
+    expect run_command("-", input: input) == CommandResult {
+      stdout: """
+        Starting order, from the top of the deck:
+            1  KH face up
+            2  free
+            3  AS face up
+          4-7  free (4 cards)
+
+        """,
+    }
+  })
+}
+
+test "a move needs cards in the deck, even while the piles have some" with scenarios {
+  with_tool(() => {
+    input = "deck 4\ndeal all into A B\ncut 0\nreveal AS face up of A\n"
+    expect_refused(input, 3, "the deck has no cards")
+  })
+}
+
 // Reveals
 
 test "each packet has its own rest, and a card has its proper spelling" with scenarios {
@@ -184,6 +234,18 @@ test "each packet has its own rest, and a card has its proper spelling" with sce
   })
 }
 
+test "a clash spells another pile as the move that made it did" with scenarios {
+  input = """
+    deck 6
+    reveal AS face up at 2
+    deal 4 into Left Right
+    cut 1 of RIGHT
+    reveal AS face up of left
+
+    """
+  with_tool(() => expect_refused(input, 5, "AS, from line 2, is now at position 1 of pile Right"))
+}
+
 // Punctuation
 
 test "a pile's name of two words isn't taken as two piles" with scenarios {
@@ -194,6 +256,14 @@ test "a pile's name of two words isn't taken as two piles" with scenarios {
     listed = "deck 8\npiles spectator, my hand\ndeal 6 into spectator, my hand\n"
     expect_refused(listed + shown, 2, reason)
     expect_refused("deck 8\ncut 1\ndeal 6 into my hand ,spectator\n" + shown, 3, reason)
+  })
+}
+
+test "a list's commas are checked before its names" with scenarios {
+  reason = "only some of these piles have a comma between them: "
+    + "write `left, hand` for two piles, or `left-hand` for one"
+  with_tool(() => {
+    expect_refused("deck 8\npiles left hand, right hand\nreveal AS face up\n", 2, reason)
   })
 }
 
@@ -262,6 +332,11 @@ test "a name with quotes inside it isn't taken as three cards" with scenarios {
   with_tool(() => {
     expect_refused("deck 4\nreveal \"signed \"AS\" card\" KH face up\n", 2, reason)
   })
+}
+
+test "a lost quote is refused as a quote that isn't closed" with scenarios {
+  input = "deck 4\nreveal \"red joker \"black joker\" face up\n"
+  with_tool(() => expect_refused(input, 2, "a quote isn't closed"))
 }
 
 // The listing by card
@@ -375,6 +450,28 @@ test "by card, the cards of `any` and `the rest` keep their facings" with scenar
       `  "red joker" at 1, face up`,
       "  any card at 2, face up",
       "  any card at 4-5, face down",
+      "The other 3 positions are free.",
+    ])
+  })
+}
+
+test "by card, cards are traced through shuffles of odd packets" with scenarios {
+  input = """
+    deck 7
+    shuffle out, top larger
+    lift 1 onto A
+    shuffle A bottom larger, in
+    shuffle out
+    reveal 2C face up of A
+    reveal AS any KH face down
+
+    """
+  with_tool(() => {
+    expect run_command("--by-card -", input: input) == by_card([
+      "  2C at 1, face up",
+      "  KH at 2, face down",
+      "  AS at 5, face down",
+      "  any card at 3, face down",
       "The other 3 positions are free.",
     ])
   })
