@@ -249,10 +249,9 @@ separators of each kind of line. src/comments.tests tries every character in a c
 starting one, and src/pile_names.tests tries a numbered pile in each place.
 
 **Crashes.** Reading and planning are proved to end, and the program's own indexes and arithmetic
-are proved not to fail. Four things are checked at run time instead: that a count of a line's words
-doesn't overflow, that a deal is read with a pile, that only a named card can be named twice, and
-that the card and the pile that a clash names are on record. The libraries' own checks aren't
-covered.
+are proved not to fail. Three things are checked at run time instead: that a count of a line's words
+doesn't overflow, that a deal is read with a pile, and that the card and the pile that a clash names
+are on record. The libraries' own checks aren't covered.
 
 **Time and memory** aren't proved. The program is tested on a million moves, on a million piles, on
 ten thousand phases, on a deck of 2^56 cards and on the largest reveal, each by itself. That reveal

@@ -5,12 +5,11 @@ part packet_names, read_moves, read_reveal
 import ./cards { card_named }
 import ./gathering { gather, hand }
 import ./moves {
-  Action, Deal, Facing, Group, Half, Move, Packet, Placement, Refusal, Shuffle, Transfer, deck,
-  flipped,
+  Action, Deal, Facing, Group, Half, Move, Packet, Placement, Shuffle, Transfer, deck,
 }
-import ./reveals { ClashAt, Repeat, RestTaken, Reveals, TooManyCards, fits, max_revealed }
+import ./reveals { Repeat, Reveals, fits, max_revealed }
 import ./routine { Routine }
-import ./stacking { Demand }
+import ./stacking { Clash, Demand }
 import ./words { Mistake, Words }
 
 pub type Trick { pub readonly routine: Routine, pub readonly reveals: Reveals }

@@ -144,7 +144,7 @@ fn Reader.read_gather(edit self, edit words: Words) {
   while peek_name(words) is not none { piles.push(@read_packet(edit words).packet) }
   onto = if words.accept("onto") { @read_destination(edit words) } else { deck }
   words.end()
-  gather(edit @routine, piles, onto) catch refusal { fail explain(refusal, first) }
+  gather(edit @routine, piles, onto) catch refusal { fail explain_move(refusal, first) }
 }
 
 // COUNT|all [from PACKET]
@@ -161,7 +161,7 @@ fn Reader.perform(edit self, source: Named, take action: Action) {
   }
 
   @routine.add(Move { packet: source.packet, action }) catch refusal {
-    fail explain(refusal, source)
+    fail explain_move(refusal, source)
   }
 }
 
@@ -173,7 +173,7 @@ spec fn puts_cards_on(action: Action, packet: Packet) -> Bool {
   }
 }
 
-fn explain(refusal: Refusal, source: Named) -> Mistake {
+fn explain_move(refusal: moves.Refusal, source: Named) -> Mistake {
   since = "{source.title} has {source.size.with_noun("card")}, so"
   message = match refusal {
     :too_few_cards => return source.too_few_cards()

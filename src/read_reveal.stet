@@ -26,11 +26,7 @@ fn Reader.read_rest(edit self, edit words: Words, line: Int) {
   facing = read_facing(edit words)
   words.end()
   @reveals.add_rest(@routine, source.packet, facing, line) catch refusal {
-    fail match refusal {
-      RestTaken(_) => Mistake { message: "the rest of {source.title} is already revealed" }
-      TooManyCards(_) => too_many_cards()
-      ClashAt(found) => Mistake { message: @describe(found, source) }
-    }
+    fail @explain_reveal(refusal, source)
   }
 }
 
@@ -71,30 +67,37 @@ fn Reader.demand(edit self, source: Named, card: Text?, depth: Size, facing: Fac
 
   placement = Placement { packet: source.packet, depth, facing }
   @reveals.add(@routine, Demand { card, placement }, line) catch refusal {
-    message = match refusal {
-      Repeat(:position_taken) => "{place(depth, source.title)} is already revealed"
-      Repeat(:card_taken) => "{card else panic("only a named card can clash")} is already revealed"
-      TooManyCards(_) => fail too_many_cards()
-      ClashAt(found) => @describe(found, source)
-    }
-
-    fail Mistake { message }
+    fail @explain_reveal(refusal, source)
   }
 }
 
-// Says how the cards really lie at the refused line, which reveals cards of `source`.
-fn Reader.describe(self, found: ClashAt, source: Named) -> Text {
-  Placement { packet, depth, facing } = found.placement
-  here = place(depth, if packet == source.packet { source.title } else { @title_of(packet) })
-  match found.clash {
-    :elsewhere(card, _, line) => "{card}, from line {line}, is now at {here}"
-    :other_card(card, line) => "{here} holds {card}, from line {line}"
-    :other_facing(line) => "{here} is face {flipped(facing).name}, from line {line}"
+// Puts into words why a line can't reveal cards of `source`.
+fn Reader.explain_reveal(self, refusal: reveals.Refusal, source: Named) -> Mistake {
+  message = match refusal {
+    :already_revealed(repeat) => "{describe_repeat(repeat, source)} is already revealed"
+    :too_many_cards => "a trick can reveal at most {max_revealed.with_noun("card")}"
+    :clash(clash, now) => @describe_clash(clash, now, source)
+  }
+
+  Mistake { message }
+}
+
+fn describe_repeat(repeat: Repeat, source: Named) -> Text {
+  match repeat {
+    :position(depth) => place(depth, source.title)
+    :card(name) => name
+    :rest => "the rest of {source.title}"
+  }
+}
+
+fn Reader.describe_clash(self, clash: Clash, now: Placement, source: Named) -> Text {
+  title = if now.packet == source.packet { source.title } else { @title_of(now.packet) }
+  here = place(now.depth, title)
+  match clash.reason {
+    :elsewhere(card) => "{card}, from line {clash.line}, is now at {here}"
+    :other_card(card) => "{here} holds {card}, from line {clash.line}"
+    :other_facing => "{here} is face {now.facing.name}, from line {clash.line}"
   }
 }
 
 fn place(depth: Size, title: Str) -> Text { "position {depth + 1} of {title}" }
-
-fn too_many_cards() -> Mistake {
-  Mistake { message: "a trick can reveal at most {max_revealed.with_noun("card")}" }
-}

@@ -122,13 +122,14 @@ pub proof fn stack_gives_all(reveals: Reveals, routine: Routine, start: [Card]) 
   later_moves_change_nothing(start, reveals.steps, routine.steps, reveals.sights)
 }
 
-pub type Repeat = position_taken | card_taken
-pub data RestTaken {}
-pub data TooManyCards {}
+// Why a reveal is refused.
+pub type Refusal =
+  | already_revealed(Repeat)
+  | too_many_cards
+  | clash(Clash, now: Placement)  // `now` is how the card that's in the way really lies.
 
-// A clash with an earlier phase. If the named card is elsewhere, `placement` is how that lies now.
-// Otherwise it's the one that was asked for.
-pub data ClashAt { placement: Placement, clash: Clash }
+// What a phase would show twice, in the packet that's being revealed.
+pub type Repeat = position(depth: Size) | card(name: Text) | rest
 
 pub fn Reveals.new(deck_size: Size) -> Reveals { Reveals { deck_size } }
 
@@ -162,16 +163,16 @@ pub fn Reveals.add(edit self, routine: Routine, take demand: Demand, line: Int) 
   spec sight = Sight { moment: routine.steps.size, demand: old demand }
   claim fits(self, routine)
   claim @sights == if succeeds { old @sights + [sight] } else { old @sights }
-  claim (fails Repeat(_))
+  claim (fails :already_revealed(_))
     == (had_rest(old self, routine, sight.demand.placement.packet)
       or any earlier in old @sights { repeats(sight, earlier) })
-  claim if fails TooManyCards(_) { @count == max_revealed }
+  claim if fails :too_many_cards { @count == max_revealed }
   claim every packet: Packet {
     had_rest(self, routine, packet) == had_rest(old self, routine, packet)
   }
 
   // It's refused as a clash only if no deck could give it too, short of having its card twice.
-  claim if fails ClashAt(_) {
+  claim if fails :clash(_, _) {
     every start: List<Card> {
       if start.size == routine.deck_size
           and gives_all(start, routine.steps, old @sights + [sight]) {
@@ -182,9 +183,15 @@ pub fn Reveals.add(edit self, routine: Routine, take demand: Demand, line: Int) 
 
   @catch_up(routine)
   Placement { packet, depth, .. } = demand.placement
-  if @rests.has(packet) or @positions.has(packet, depth) { fail Repeat.position_taken }
+  if @rests.has(packet) or @positions.has(packet, depth) {
+    fail Refusal.already_revealed(:position(depth))
+  }
+
   known_as = demand.card.map(name => identity(name))
-  if known_as is some(card) and @stack.last_named(card) == @moment { fail Repeat.card_taken }
+  if demand.card is some(name) and known_as is some(card) and @stack.last_named(card) == @moment {
+    fail Refusal.already_revealed(:card(name))
+  }
+
   @merge(routine, demand, known_as, line)
 }
 
@@ -204,7 +211,7 @@ pub fn Reveals.add_rest(edit self, routine: Routine, packet: Packet, facing: Fac
   }
 
   // It's refused as a repeat exactly when this phase has done it to this packet before.
-  claim (fails RestTaken) == had_rest(old self, routine, packet)
+  claim (fails :already_revealed(_)) == had_rest(old self, routine, packet)
   claim every other: Packet {
     if succeeds or other != packet {
       had_rest(self, routine, other) == (had_rest(old self, routine, other) or other == packet)
@@ -212,13 +219,13 @@ pub fn Reveals.add_rest(edit self, routine: Routine, packet: Packet, facing: Fac
   }
 
   // It's too large only if the packet alone is, or there's no room for one of its cards.
-  claim if (fails TooManyCards) and size <= max_revealed {
+  claim if (fails :too_many_cards) and size <= max_revealed {
     @count == max_revealed and any depth in 0..size { not is_shown(@sights, moment, packet, depth) }
   }
 
   // It's refused as a clash only if, in every deck that gives what's been revealed, one of the
   // remaining cards faces the other way.
-  claim if fails ClashAt(_) {
+  claim if fails :clash(_, _) {
     any depth in 0..size {
       not is_shown(@sights, moment, packet, depth) and every start: List<Card> {
         if start.size == routine.deck_size and gives_all(start, routine.steps, @sights) {
@@ -242,8 +249,8 @@ pub fn Reveals.add_rest(edit self, routine: Routine, packet: Packet, facing: Fac
   }
 
   @catch_up(routine)
-  if @rests.has(packet) { fail RestTaken {} }
-  if routine.size_of(packet) > max_revealed { fail TooManyCards {} }
+  if @rests.has(packet) { fail Refusal.already_revealed(:rest) }
+  if routine.size_of(packet) > max_revealed { fail Refusal.too_many_cards }
   @rests.add(packet)
   for depth in 0..routine.size_of(packet) {
     invariant @steps == routine.steps and @deck_size == routine.deck_size
@@ -298,8 +305,9 @@ fn Reveals.merge(edit self, routine: Routine, take demand: Demand, known_as: Tex
   claim if succeeds { @sights == old @sights + [sight] }
   claim @steps == old @steps and @deck_size == old @deck_size and identical(@rests, old @rests)
   claim if @rests.has(sight.demand.placement.packet) { identical(@positions, old @positions) }
-  claim (fails TooManyCards) == (old @count == max_revealed)
-  claim if fails ClashAt(_) {
+  claim never (fails :already_revealed(_))
+  claim (fails :too_many_cards) == (old @count == max_revealed)
+  claim if fails :clash(_, _) {
     every start: List<Card> {
       if start.size == routine.deck_size
           and gives_all(start, routine.steps, @sights)
@@ -309,12 +317,11 @@ fn Reveals.merge(edit self, routine: Routine, take demand: Demand, known_as: Tex
     }
   }
 
-  if @count >= max_revealed { fail TooManyCards {} }
+  if @count >= max_revealed { fail Refusal.too_many_cards }
   placement = demand.placement
   origin = routine.trace_back(placement)
   @stack.add(Demand { card: demand.card, placement: origin }, known_as, line, @moment) catch clash {
-    at = if clash is :elsewhere(_, start, _) { routine.follow(start) } else { placement }
-    fail ClashAt { placement: at, clash }
+    fail Refusal.clash(clash, routine.follow(clash.origin))
   }
 
   if not @rests.has(placement.packet) { @positions.add(placement.packet, placement.depth) }

@@ -34,12 +34,14 @@ pub type Stack {
       and identity(name) == known_as
   }
 
-// Why no deck can meet a demand together with those before it. Each case has the line that it
-// clashes with.
-pub type Clash =
-  | elsewhere(card: Text, origin: Placement, line: Int)  // The named card starts at `origin`.
-  | other_card(card: Text, line: Int)
-  | other_facing(line: Int)
+// Why no deck can meet a demand together with those before it: an earlier `line` has a card start
+// as `origin`, and that card is in the way.
+pub data Clash { reason: ClashReason, origin: Placement, line: Int }
+
+pub type ClashReason =
+  | elsewhere(card: Text)   // It's the demanded card, at another position.
+  | other_card(card: Text)  // It's at the demanded position, under another name.
+  | other_facing            // It's at the demanded position, and faces the other way.
 
 // Whether a packet's cards have the demanded card at its depth, facing the demanded way.
 pub spec fn meets(cards: [Card], demand: Demand) -> Bool {
@@ -109,7 +111,7 @@ pub fn Stack.add(edit self, take demand: Demand, known_as: Text?, line: Int, pha
   }
 
   Placement { depth, facing, .. } = demand.placement
-  if @clash(known_as, depth, facing) is some(reason) { fail reason }
+  if @clash(known_as, depth, facing) is some(clash) { fail clash }
   if known_as is some(card) {
     @names.get_or_insert(card, Naming { depth, line, phase }).phase = phase
   }
@@ -122,17 +124,22 @@ pub fn Stack.add(edit self, take demand: Demand, known_as: Text?, line: Int, pha
 fn Stack.clash(self, known_as: Text?, depth: Size, facing: Facing) -> Clash? {
   if known_as is some(card) and @names.get(card) is some(naming) and naming.depth != depth {
     there = @needs.get(naming.depth) else panic("a named card has a position")
-    origin = Placement { packet: deck, depth: naming.depth, facing: there.facing }
-    return :elsewhere(there.card else panic("its position has its name"), origin, naming.line)
+    return Clash {
+      reason: :elsewhere(there.card else panic("its position has its name")),
+      origin: Placement { packet: deck, depth: naming.depth, facing: there.facing },
+      line: naming.line,
+    }
   }
 
   need = try @needs.get(depth)
+  origin = Placement { packet: deck, depth, facing: need.facing }
   if known_as is some(card) and not @names.has(card) and need.card is some(other) {
     naming = @names.get(identity(other)) else panic("each name is kept")
-    return :other_card(other, naming.line)
+    return Clash { reason: :other_card(other), origin, line: naming.line }
   }
 
-  if need.facing != facing { :other_facing(need.line) } else { none }
+  if need.facing == facing { return none }
+  Clash { reason: :other_facing, origin, line: need.line }
 }
 
 // Returns what the starting deck needs, from the top down. A position that it leaves out is free.

@@ -33,12 +33,11 @@ test "a clash has the first reason that applies, and the line where that began" 
   ]
 
   facing = each(Facing.all)
-  expect merged(earlier + [demand("AS", each(1, 2), facing)]) fails :elsewhere(
-    "AS",
-    Placement { depth: 0, facing: :up, .. },
-    2,
-  )
-  expect merged(earlier + [demand("QS", 0, facing)]) fails :other_card("AS", 2)
-  expect merged(earlier + [demand("AS", 0, :down)]) fails :other_facing(1)
-  expect merged(earlier + [demand(none, 0, :down)]) fails :other_facing(1)
+  origin = Placement { packet: deck, depth: 0, facing: :up }
+  expect merged(earlier + [demand("AS", each(1, 2), facing)]) fails elsewhere
+    and elsewhere == Clash { reason: :elsewhere("AS"), origin, line: 2 }
+  expect merged(earlier + [demand("QS", 0, facing)]) fails taken
+    and taken == Clash { reason: :other_card("AS"), origin, line: 2 }
+  expect merged(earlier + [each(demand("AS", 0, :down), demand(none, 0, :down))]) fails turned
+    and turned == Clash { reason: :other_facing, origin, line: 1 }
 }
