@@ -1,16 +1,4 @@
-// Returns the cards to stack, as "POSITION CARD FACING", or the reason why the trick is refused.
-// Semicolons separate the trick's lines.
-fn outcome(lines: Str) -> Text {
-  trick = read_trick(lines.replace("; ", "\n")) catch rejection {
-    return if rejection is :bad_line(_, _, reason) { reason } else { rejection.message() }
-  }
-
-  trick.reveals.stack.in_order()
-    .map(demand => {
-      "{demand.placement.depth + 1} {demand.card else "any"} {demand.placement.facing.name}"
-    })
-    .join(", ")
-}
+import ./helpers { outcome }
 
 test "revealed cards lie in a row, from the top unless the line says otherwise" {
   expect outcome("deck 9; reveal AS kh face up") == "1 AS up, 2 KH up"
@@ -20,27 +8,28 @@ test "revealed cards lie in a row, from the top unless the line says otherwise" 
 }
 
 test "a reveal has to be possible" {
-  expect outcome("deck 9; reveal AS KH face up at 9") == "the deck has only 9 cards"
-  expect outcome("deck 1; reveal AS KH face up at bottom") == "the deck has only 1 card"
+  expect outcome("deck 9; reveal AS KH face up at 9") == "2: the deck has only 9 cards"
+  expect outcome("deck 1; reveal AS KH face up at bottom") == "2: the deck has only 1 card"
   expect outcome("deck 9; reveal AS face up at 0")
-    == "positions count from 1, which is the top card"
-  expect outcome("deck 9; reveal TH face up; reveal 10h face up at 2") == "10H is already revealed"
+    == "2: positions count from 1, which is the top card"
+  expect outcome("deck 9; reveal TH face up; reveal 10h face up at 2")
+    == "3: 10H is already revealed"
   expect outcome("deck 9; reveal AS KH face up; reveal 2C face up at 2")
-    == "position 2 of the deck is already revealed"
+    == "3: position 2 of the deck is already revealed"
 }
 
 test "a reveal names its cards and their facing" {
   expect outcome("deck 9; reveal face up")
-    == "expected a card such as AS, 10H or \"joker\", but found `face`"
+    == "2: expected a card such as AS, 10H or \"joker\", but found `face`"
   expect outcome("deck 9; reveal AS")
-    == "expected a card such as AS, 10H or \"joker\", or `face`, but the line ends"
-  expect outcome("deck 9; reveal AS face left") == "expected `up` or `down`, but found `left`"
+    == "2: expected a card such as AS, 10H or \"joker\", or `face`, but the line ends"
+  expect outcome("deck 9; reveal AS face left") == "2: expected `up` or `down`, but found `left`"
 }
 
 test "cuts" {
   expect outcome("deck 9; cut 3; reveal AS face down") == "4 AS down"
-  expect outcome("deck 9; cut 10") == "the deck has only 9 cards"
-  expect outcome("deck 9; cut 3 4") == "expected the end of the line, but found `4`"
+  expect outcome("deck 9; cut 10") == "2: the deck has only 9 cards"
+  expect outcome("deck 9; cut 3 4") == "2: expected the end of the line, but found `4`"
 }
 
 test "any group of cards can be turned over" {
@@ -49,16 +38,16 @@ test "any group of cards can be turned over" {
   expect outcome("deck 9; turn over bottom 3; reveal AS face up at 9") == "7 AS down"
   expect outcome("deck 9; turn over 2 to 4; reveal AS KH face up") == "1 AS up, 4 KH down"
   expect outcome("deck 9; turn over 2; reveal AS KH face up") == "1 AS up, 2 KH down"
-  expect outcome("deck 9; turn over 4 to 2") == "the position nearer the top has to come first"
+  expect outcome("deck 9; turn over 4 to 2") == "2: the position nearer the top has to come first"
   group = each("top 10", "bottom 10", "10", "2 to 10")
-  expect outcome("deck 9; turn over {group}") == "the deck has only 9 cards"
+  expect outcome("deck 9; turn over {group}") == "2: the deck has only 9 cards"
 }
 
 test "a trick is a deck, and then moves and at least one reveal" {
   expect read_trick("# nothing\n") fails :no_deck
   expect read_trick("deck 9\ncut 1\n") fails :no_reveal
-  expect outcome("cut 1") == "expected the deck's size first, as in `deck 52`, but found `cut`"
-  expect outcome("deck 0") == "a deck needs at least one card"
+  expect outcome("cut 1") == "1: expected the deck's size first, as in `deck 52`, but found `cut`"
+  expect outcome("deck 0") == "1: a deck needs at least one card"
   expect outcome("deck 9; reveal AS face up; cut 1") == "1 AS up"
 }
 
@@ -83,15 +72,15 @@ test "eight out-shuffles restore a deck, and 26 in-shuffles reverse it" {
 
 test "a shuffle that's impossible or unclear is refused" {
   expect outcome("deck 7; shuffle top larger, bottom leads")
-    == "the deck has 7 cards, so the larger half has to lead, or two of its cards would end up together"
+    == "2: the deck has 7 cards, so the larger half has to lead, or two of its cards would end up together"
   expect outcome("deck 7; shuffle out")
-    == "the deck has 7 cards, so one half is larger: say `top larger` or `bottom larger`"
+    == "2: the deck has 7 cards, so one half is larger: say `top larger` or `bottom larger`"
   expect outcome("deck 6; shuffle top larger, out")
-    == "the deck has 6 cards, so its halves are equal, and neither is larger"
+    == "2: the deck has 6 cards, so its halves are equal, and neither is larger"
   expect outcome("deck 7; shuffle top larger")
-    == "expected `top leads`, `bottom leads`, `out` or `in`, but the line ends"
-  expect outcome("deck 6; shuffle in out") == "say only once which half leads"
-  expect outcome("deck 6; shuffle top") == "expected `larger` or `leads`, but the line ends"
+    == "2: expected `top leads`, `bottom leads`, `out` or `in`, but the line ends"
+  expect outcome("deck 6; shuffle in out") == "2: say only once which half leads"
+  expect outcome("deck 6; shuffle top") == "2: expected `larger` or `leads`, but the line ends"
 }
 
 test "cards are dealt into named piles" {
@@ -116,27 +105,27 @@ test "each move works on a pile" {
 }
 
 test "a deal that's impossible or unclear is refused" {
-  expect outcome("deck 9; deal 10 into A") == "the deck has only 9 cards"
-  expect outcome("deck 9; deal 4 into A deck") == "cards can't go from the deck onto itself"
-  expect outcome("deck 9; deal 4 into A B a") == "a pile is named twice"
-  expect outcome("deck 9; deal 4 into 2") == "expected the name of a pile, but found `2`"
+  expect outcome("deck 9; deal 10 into A") == "2: the deck has only 9 cards"
+  expect outcome("deck 9; deal 4 into A deck") == "2: cards can't go from the deck onto itself"
+  expect outcome("deck 9; deal 4 into A B a") == "2: a pile is named twice"
+  expect outcome("deck 9; deal 4 into 2") == "2: expected the name of a pile, but found `2`"
   expect outcome("deck 9; deal 4 into two piles")
-    == "expected the end of the line, but found `piles`"
+    == "2: expected the end of the line, but found `piles`"
   expect outcome("deck 9; deal 4 into A face up")
-    == "expected the end of the line, but found `face`"
+    == "2: expected the end of the line, but found `face`"
 }
 
 test "a packet has to exist and have cards" {
-  expect outcome("deck 9; cut 1 of A") == "there's no pile A"
-  expect outcome("deck 9; deal all into A; turn over") == "the deck has no cards"
-  expect outcome("deck 9; deal 1 into A B; reveal AS face up of B") == "pile B has no cards"
+  expect outcome("deck 9; cut 1 of A") == "2: there's no pile A"
+  expect outcome("deck 9; deal all into A; turn over") == "3: the deck has no cards"
+  expect outcome("deck 9; deal 1 into A B; reveal AS face up of B") == "3: pile B has no cards"
 }
 
 test "a block is lifted without changing its order" {
   expect outcome("deck 9; lift 3 onto A; lift 2 onto A; reveal AS KH QD face up of A")
     == "1 QD up, 4 AS up, 5 KH up"
   expect outcome("deck 9; lift 3 onto A; lift all from A onto A")
-    == "cards can't go from pile A onto itself"
+    == "3: cards can't go from pile A onto itself"
 }
 
 test "piles are gathered with the first one on top" {
@@ -146,8 +135,8 @@ test "piles are gathered with the first one on top" {
   expect outcome("{dealt}; gather A deck B C; {shown}") == "1 AS up, 2 3S up, 3 4S up, 4 2S up"
   expect outcome("{dealt}; gather deck C A onto B; {shown} of B")
     == "1 3S up, 2 4S up, 3 2S up, 4 AS up"
-  expect outcome("{dealt}; gather A B a") == "a pile is named twice"
-  expect outcome("{dealt}; gather A E") == "there's no pile E"
+  expect outcome("{dealt}; gather A B a") == "3: a pile is named twice"
+  expect outcome("{dealt}; gather A E") == "3: there's no pile E"
 }
 
 test "the rest of a packet can be made to face one way" {
@@ -155,54 +144,56 @@ test "the rest of a packet can be made to face one way" {
     == "1 any up, 2 AS down, 3 any down, 4 any down"
   expect outcome("deck 4; deal 3 into A B; reveal the rest of A face up") == "1 any up, 3 any up"
   expect outcome("deck 4; reveal the rest face down; reveal AS face up")
-    == "position 1 of the deck is already revealed"
+    == "3: position 1 of the deck is already revealed"
 }
 
 test "a second `the rest` of a packet is refused, and not ignored" {
   expect outcome("deck 4; reveal AS face up; reveal the rest face up; reveal the rest face down")
-    == "the rest of the deck is already revealed"
+    == "4: the rest of the deck is already revealed"
 }
 
 test "a card can't be revealed again in another spelling" {
-  expect outcome(`deck 3; reveal AS "AS" "as" face up`) == "AS is already revealed"
-  expect outcome(`deck 4; reveal AS face up; reveal "as" face up at 2`) == "AS is already revealed"
+  expect outcome(`deck 3; reveal AS "AS" "as" face up`) == "2: AS is already revealed"
+  expect outcome(`deck 4; reveal AS face up; reveal "as" face up at 2`)
+    == "3: AS is already revealed"
   expect outcome(`deck 4; reveal "red joker" face up; reveal " Red  Joker" face down at bottom`)
-    == `" Red  Joker" is already revealed`
+    == `3: " Red  Joker" is already revealed`
 }
 
 test "a name in quotes can't be repeated or blank" {
-  expect outcome(`deck 3; reveal "joker" "joker" face up`) == `"joker" is already revealed`
+  expect outcome(`deck 3; reveal "joker" "joker" face up`) == `2: "joker" is already revealed`
   expect outcome(`deck 3; reveal " " face up`)
-    == "expected a card such as AS, 10H or \"joker\", but found `\" \"`"
+    == "2: expected a card such as AS, 10H or \"joker\", but found `\" \"`"
 }
 
 test "a pile's name is a letter and then letters, digits, - or _, and isn't a small word" {
   name = each("x", "Left-hand_2", "cut", "any")
   expect outcome("deck 3; deal 2 into {name}; reveal AS face up of {name}") == "2 AS up"
   slip = each("2a", "-a", "a.b", "é", "top", "AND", "pile")
-  expect outcome("deck 3; deal 2 into {slip}") == "expected the name of a pile, but found `{slip}`"
+  expect outcome("deck 3; deal 2 into {slip}")
+    == "2: expected the name of a pile, but found `{slip}`"
 }
 
 test "a facing at the end of a deal doesn't become a pile" {
   expect outcome("deck 8; deal 4 into A B Face-Up; reveal AS face up of A")
-    == "expected the end of the line, but found `Face-Up`"
+    == "2: expected the end of the line, but found `Face-Up`"
 }
 
 test "a number can be 2^56, and no more" {
   most = 1 << 56
   expect outcome("deck {most}; lift all onto A; gather A; turn over 1 to {most}; reveal AS face up")
     == "{most} AS down"
-  expect outcome("deck {most + 1}") == "{most + 1} is too large a number"
+  expect outcome("deck {most + 1}") == "1: {most + 1} is too large a number"
 }
 
 test "only the first mistake is reported" {
-  expect outcome("deck 3; cut 4; shuffle out; juggle") == "the deck has only 3 cards"
+  expect outcome("deck 3; cut 4; shuffle out; juggle") == "2: the deck has only 3 cards"
 }
 
 test "a move after a comment isn't lost if an unusual line break comes between them" {
   line_break = each("\r", "\u{2028}")
   expect outcome("deck 6; cut 1  # first{line_break}cut 2; reveal AS face up")
-    == "there's an unusual line break inside this line: end each line with LF or CR LF"
+    == "2: there's an unusual line break inside this line: end each line with LF or CR LF"
 }
 
 test "the rest of a vast deck is refused before it fills memory" {

@@ -1,47 +1,56 @@
-// Checks routines that reveal cards more than once. Semicolons separate each trick's lines.
-import ./notation { read_trick }
-import ./starting_order { starting_order }
-
-// Returns the listing's lines without their padding, or else the refused line's number and reason.
-fn outcome(lines: Str) -> Text {
-  trick = read_trick(lines.replace("; ", "\n")) catch rejection {
-    :bad_line(number, _, reason) = rejection else return rejection.message()
-    return "{number}: {reason}"
-  }
-
-  starting_order(trick).lines()[1..].map(line => line.trim().replace("  ", " ")).join("; ")
-}
+// Checks routines that reveal cards more than once.
+import ./helpers { outcome, printed_deck }
 
 test "a card that several phases show is listed once, under the first name that it's given" {
-  expect outcome(
-    `deck 5; reveal "Red Joker" any 2C face down; turn over top 3; `
-      + `reveal any QH "red  joker" face up; cut 4`
-  ) == `1 "Red Joker" face down; 2 QH face down; 3 2C face down; 4-5 free (2 cards)`
+  trick = """
+    deck 5
+    reveal "Red Joker" any 2C face down
+    turn over top 3
+    reveal any QH "red  joker" face up
+    cut 4
+    """
+  expect printed_deck(trick).lines()[1..] == [
+    `    1  "Red Joker" face down`,
+    "    2  QH face down",
+    "    3  2C face down",
+    "  4-5  free (2 cards)",
+  ]
 }
 
 test "each phase has its own rest, which covers the cards that earlier phases showed" {
-  expect outcome(
-    "deck 6; reveal AS face up at 2; reveal the rest face down; turn over 2; "
-      + "reveal the rest face down; shuffle in; lift 2 onto left; reveal KD face down of left; "
-      + "gather left"
-  )
-    == "1 any card face down; 2 AS face up; 3 any card face down; 4 KD face down; "
-      + "5-6 any card face down (2 cards)"
+  trick = """
+    deck 6
+    reveal AS face up at 2
+    reveal the rest face down
+    turn over 2
+    reveal the rest face down
+    shuffle in
+    lift 2 onto left
+    reveal KD face down of left
+    gather left
+    """
+  expect printed_deck(trick).lines()[1..] == [
+    "    1  any card face down",
+    "    2  AS face up",
+    "    3  any card face down",
+    "    4  KD face down",
+    "  5-6  any card face down (2 cards)",
+  ]
   expect outcome("deck 2; reveal AS face up; cut 0; reveal the rest face down")
     == "4: position 1 of the deck is face up, from line 2"
 }
 
 test "any move ends a phase, but a comment or a blank line doesn't" {
   move = each("cut 0", "turn over top 0", "deal 0 into A", "lift 0 onto A", "gather deck")
-  twice = "deck 4; reveal AS face up; {move}; reveal AS face up"
-  expect outcome(twice) == "1 AS face up; 2-4 free (3 cards)"
+  twice = "deck 4\nreveal AS face up\n{move}\nreveal AS face up"
+  expect printed_deck(twice).lines()[1..] == ["    1  AS face up", "  2-4  free (3 cards)"]
   expect outcome("{twice}; ; # still the same phase; reveal AS face up")
     == "7: position 1 of the deck is already revealed"
 }
 
 test "a move after the last reveal changes nothing, but has to be possible" {
-  expect outcome("deck 5; reveal AS face up; turn over; deal all into A B")
-    == "1 AS face up; 2-5 free (4 cards)"
+  expect printed_deck("deck 5\nreveal AS face up\nturn over\ndeal all into A B").lines()[1..]
+    == ["    1  AS face up", "  2-5  free (4 cards)"]
   expect outcome("deck 5; reveal AS face up; shuffle top larger, bottom leads")
     == "3: the deck has 5 cards, so the larger half has to lead, or two of its cards would end up together"
 }
