@@ -1,7 +1,7 @@
 // Checks that a card is known by any of its spellings, and is never taken for another. Each name
 // is drawn as a card and a way to write it, so the answer doesn't come from reading the name back.
+import ./helpers { expect_refused_at, printed_deck }
 import ./notation { read_trick }
-import ./starting_order { starting_order }
 
 type Pick = playing(rank: Rank, suit: Suit) | other(Other)
 type Rank = Int where it is 1 | 10 | 13
@@ -75,7 +75,7 @@ fn expect_each_card_once(first: (Pick, Writing), second: (Pick, Writing), is_one
       and number == text.lines().size
       and reason == "{second.0.printed(second.1)} is already revealed"
   } else {
-    expect starting_order(read_trick(text)).lines()[1..]
+    expect printed_deck(text).lines()[1..]
       == ["  1  {first.0.printed(first.1)} face up", "  2  {second.0.printed(second.1)} face up"]
   }
 }
@@ -135,6 +135,6 @@ test "a row has one position for each card that's written, or is refused" (row: 
   if is_clear {
     expect read_trick(text).reveals.count == row.size
   } else {
-    expect read_trick(text) fails :bad_line(2, _, _)
+    expect_refused_at(2, text)
   }
 }

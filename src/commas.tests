@@ -1,18 +1,6 @@
 // Checks that a list of piles never has more piles than its commas show, and that commas mean
 // nothing anywhere else.
-import ./notation { read_trick }
-import ./starting_order { starting_order }
-
-type Answer = deck(Text) | refused(line: Int)
-
-fn answer(lines: [Text]) -> Answer {
-  trick = read_trick(lines.join("\n")) catch rejection {
-    :bad_line(number, _, _) = rejection else panic("each trick here has a deck and a reveal")
-    return :refused(number)
-  }
-
-  :deck(starting_order(trick))
-}
+import ./helpers { expect_refused_at, printed_deck }
 
 table Separator | written: Str {
   space         | " "
@@ -36,13 +24,13 @@ test "piles between commas are read as they're meant, or refused" (word_counts: 
   list = names.join(each(Separator.all.filter(each => each.written.has(','))).written)
   var meant: List<Text> = ["deck 9", "deal 8 into {list}", "gather {list}", "reveal AS KH face up"]
   if each(false, true) { meant.insert(1, "piles {list}") }
-  expect answer(meant) is :deck(_)
+  expect printed_deck(meant.join("\n")) succeeds
 
   for index, line in meant {
     if not line.has('-') { continue }
     var written = copy meant
     written[index] = line.replace("-", " ")
-    expect answer(written) == :refused(index + 1)
+    expect_refused_at(index + 1, written.join("\n"))
   }
 }
 
@@ -65,8 +53,7 @@ const marked_trick: List<Text> = [
 
 test "commas change nothing, unless they part only some of a list's piles" (gaps: [Separator; 11]) {
   plain = marked_trick.map(line => line.replace("+", ""))
-  deck = answer(plain)
-  expect deck is :deck(_)
+  deck = printed_deck(plain.join("\n"))
 
   for index, line in marked_trick {
     var written = copy plain, commas_in_list = Set<Bool>()
@@ -77,6 +64,10 @@ test "commas change nothing, unless they part only some of a list's piles" (gaps
     }
 
     written[index].add(gaps[10].written)
-    expect answer(written) == if commas_in_list.size == 2 { :refused(index + 1) } else { deck }
+    if commas_in_list.size == 2 {
+      expect_refused_at(index + 1, written.join("\n"))
+    } else {
+      expect printed_deck(written.join("\n")) == deck
+    }
   }
 }

@@ -1,8 +1,7 @@
 // A comment is the only text that the program passes over, so it's the only place where a line that
 // the magician can see could be lost.
 import unicode
-import ./notation { read_trick }
-import ./starting_order { starting_order }
+import ./helpers { expect_refused_at, printed_deck }
 
 const lines: List<Text> = ["", "deck 6", "cut 1", "", "reveal AS face up", ""]
 
@@ -17,9 +16,9 @@ fn expect_nothing_hidden(index: Int, comment: Str, line_end: Str) {
   commented[index].add(" # {comment} cut 2")
   text = commented.join(line_end)
   if comment.chars.any(may_start_a_line) {
-    expect read_trick(text) fails :bad_line(number, _, _) and number == index + 1
+    expect_refused_at(index + 1, text)
   } else {
-    expect starting_order(read_trick(text)) == starting_order(read_trick(lines.join("\n")))
+    expect printed_deck(text) == printed_deck(lines.join("\n"))
   }
 }
 
@@ -45,7 +44,7 @@ const clear_openings: List<Text> = [" # ", "\t#\t", ",# ", " #,", " ##", " #/", 
 test "a comment changes nothing if it's set apart, or is alone on its line" (drawn: Text) {
   comment =
     drawn.char_list().filter(char => not may_start_a_line(char)).map(char => "{char}").join("")
-  deck = starting_order(read_trick(lines.join("\n")))
+  deck = printed_deck(lines.join("\n"))
   var openings = clear_openings + ["#", "# ", "#a", "#1", ",#1", "\t#1"]
   for digit in 0..=9 { openings.push(" #{digit}") }
 
@@ -55,9 +54,9 @@ test "a comment changes nothing if it's set apart, or is alone on its line" (dra
     commented[index].add(opening + comment)
     text = commented.join("\n")
     if clear_openings.has(opening) or lines[index].is_empty() {
-      expect starting_order(read_trick(text)) == deck
+      expect printed_deck(text) == deck
     } else {
-      expect read_trick(text) fails :bad_line(number, _, _) and number == index + 1
+      expect_refused_at(index + 1, text)
     }
   }
 }

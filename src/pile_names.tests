@@ -1,6 +1,6 @@
 // Checks which words can name a pile, with and without a list of piles, in every place where the
 // notation has one.
-import ./notation { read_trick }
+import ./helpers { expect_refused_at, outcome, printed_deck }
 
 // Each has a pile in place of the @. It's a sound line after `lift 2 onto @`.
 const lines_with_a_pile: List<Text> = [
@@ -21,21 +21,11 @@ const lines_with_a_pile: List<Text> = [
   "reveal the rest of @ face up",
 ]
 
-// Returns why a line is refused, or none if it's accepted.
-fn refusal(earlier_lines: Str, line: Str) -> Text? {
-  _ = read_trick("{earlier_lines}\n{line}") catch rejection {
-    :bad_line(_, refused, reason) = rejection else return none
-    expect refused == line
-    return reason
-  }
-
-  none
-}
-
 test "a word that only looks like a facing names a pile" {
   name = each("faces", "face-up-2", "face_up", "upface")
+  earlier_lines = "deck 8\nlift 2 onto {name}\nreveal any face up\n"
   for line in lines_with_a_pile {
-    expect refusal("deck 8\nlift 2 onto {name}", line.replace("@", name)) is none
+    expect printed_deck(earlier_lines + line.replace("@", name)) succeeds
   }
 }
 
@@ -46,36 +36,35 @@ test "no facing names a pile, in any capitals or any place" (is_capital: [Bool; 
     word.push_char(Char(if is_capital[at] { letter.upper_ascii() } else { letter }))
   }
 
-  expect refusal("deck 8", "piles A {word}") is not none
-  for line in lines_with_a_pile {
-    expect refusal("deck 8", line.replace("@", word)) is not none
-  }
+  expect_refused_at(2, "deck 8\npiles A {word}")
+  for line in lines_with_a_pile { expect_refused_at(2, "deck 8\n{line.replace("@", word)}") }
 }
 
 test "a pile that isn't listed is refused by its name, in any place" {
-  earlier_lines = "deck 8\npiles A Packet\nlift 2 onto packet"
+  earlier_lines = "deck 8\npiles A Packet\nlift 2 onto packet\nreveal any face up\n"
   for line in lines_with_a_pile {
-    expect refusal(earlier_lines, line.replace("@", "PACKET")) is none
-    expect refusal(earlier_lines, line.replace("@", "Pakcet"))
-      == "pile Pakcet isn't listed in the `piles` line"
+    expect printed_deck(earlier_lines + line.replace("@", "PACKET")) succeeds
+    expect outcome(earlier_lines + line.replace("@", "Pakcet"))
+      == "5: pile Pakcet isn't listed in the `piles` line"
   }
 }
 
 test "a list has one or more different names, and doesn't have the deck" {
-  expect refusal("deck 8", each("piles A", "PILES a, Left-hand_2, cut  # deck")) is none
-  expect refusal("deck 8", each("piles", "piles , # A"))
-    == "expected the name of a pile, but the line ends"
-  expect refusal("deck 8", "piles a B A") == "pile A is listed twice"
-  expect refusal("deck 8", each("piles deck", "piles A Deck"))
-    == "the deck can't be listed as a pile"
+  list = each("piles A", "PILES a, Left-hand_2, cut  # deck")
+  expect outcome("deck 8; {list}; reveal AS face up") == "1 AS up"
+  expect outcome("deck 8; {each("piles", "piles , # A")}")
+    == "2: expected the name of a pile, but the line ends"
+  expect outcome("deck 8; piles a B A") == "2: pile A is listed twice"
+  expect outcome("deck 8; {each("piles deck", "piles A Deck")}")
+    == "2: the deck can't be listed as a pile"
   slip = each("2a", "a.b", "é", "AND", "piles", `"B"`)
-  expect refusal("deck 8", "piles A {slip}") == "expected the name of a pile, but found `{slip}`"
+  expect outcome("deck 8; piles A {slip}") == "2: expected the name of a pile, but found `{slip}`"
 }
 
 test "piles are listed once, straight after the deck's size" {
-  expect refusal("# A trick\ndeck 8\n\n# my piles", "piles B") is none
-  expect refusal("", "piles B")
-    == "expected the deck's size first, as in `deck 52`, but found `piles`"
+  expect outcome("# A trick; deck 8; ; # my piles; piles B; reveal AS face up") == "1 AS up"
+  expect outcome("; piles B")
+    == "2: expected the deck's size first, as in `deck 52`, but found `piles`"
 
   // Even a line that changes nothing comes between them.
   between = each(
@@ -88,30 +77,31 @@ test "piles are listed once, straight after the deck's size" {
     "reveal the rest face up",
   )
 
-  expect refusal("deck 8\n{between}", "piles B")
-    == "piles are listed only once, straight after the deck's size"
+  expect outcome("deck 8; {between}; piles B")
+    == "3: piles are listed only once, straight after the deck's size"
 }
 
 test "a listed pile doesn't exist until a move makes it" {
-  dealt = "deck 8\npiles A B C\ndeal 4 into A B"
-  expect refusal(dealt, each("gather A B C", "cut 0 of C")) == "there's no pile C"
-  expect refusal(dealt, "gather A B onto C") is none
+  dealt = "deck 8; piles A B C; deal 4 into A B"
+  expect outcome("{dealt}; {each("gather A B C", "cut 0 of C")}") == "4: there's no pile C"
+  expect outcome("{dealt}; gather A B onto C; reveal AS face up of C") == "3 AS up"
 }
 
 test "a name of two words is refused for its missing comma, and not for one of its words" {
-  earlier_lines = "deck 8\npiles left-hand right-hand\ndeal 4 into left-hand right-hand"
+  earlier_lines = "deck 8; piles left-hand right-hand; deal 4 into left-hand right-hand"
   reason = "only some of these piles have a comma between them: "
     + "write `left, hand` for two piles, or `left-hand` for one"
-  expect refusal("deck 8", "piles left hand, right hand") == reason
-  expect refusal(earlier_lines, "{each("deal 2 into", "gather")} left hand, right hand") == reason
+  expect outcome("deck 8; piles left hand, right hand") == "2: {reason}"
+  expect outcome("{earlier_lines}; {each("deal 2 into", "gather")} left hand, right hand")
+    == "4: {reason}"
 }
 
 // There's a pile `hand`, so a line that's cut short at its # could pass for a whole one.
 test "a numbered pile is never taken for the pile without its number" (number: u16) {
   name = "hand{each("#", " #", "\t#", ", #", "# ", "#no")}{number}"
-  listed = each("", "piles A hand\n")
-  expect refusal("deck 8", "piles A {name}") is not none
+  earlier_lines = "deck 8\n{each("", "piles A hand\n")}lift 2 onto hand\n"
+  expect_refused_at(2, "deck 8\npiles A {name}")
   for line in lines_with_a_pile {
-    expect refusal("deck 8\n{listed}lift 2 onto hand", line.replace("@", name)) is not none
+    expect_refused_at(earlier_lines.lines().size + 1, earlier_lines + line.replace("@", name))
   }
 }

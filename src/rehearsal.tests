@@ -1,12 +1,11 @@
 // Checks whole tricks against the hands in mat.tests, which see only the trick's text and the
 // printed deck.
+import ./helpers { expect_refused_at, printed_deck }
 import ./mat { Amount, Card, Gesture, Mat, Pile, Side, Span }
 import ./notation { read_trick }
 import ./showing { Memory, Name, Place, Reveal, Sight, Suit }
 import ./spelling { Style, facing }
 import ./starting_order { starting_order }
-
-fn printed_deck(text: Str) -> Text { starting_order(read_trick(text)) }
 
 // Expands the printed lines to one entry for each position, such as "free" or "AS face up".
 fn entries(printed: Str) -> List<Text> {
@@ -114,10 +113,7 @@ fn Rehearsal.attempt_reveal(edit self, shown: Reveal, style: Style) {
 }
 
 fn Rehearsal.expect_refusal(self, line: Str) {
-  expect printed_deck(@text + line) fails rejection
-    and rejection is :bad_line(number, quoted, _)
-    and number == @text.lines().size + 1
-    and quoted == line
+  expect_refused_at(@text.lines().size + 1, @text + line)
 }
 
 // Reveals some of the starting cards, wherever they've ended up. So the printed deck has to show
