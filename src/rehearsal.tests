@@ -1,10 +1,10 @@
-// Checks whole tricks against the hands in mat.tests, which see only the trick's text and the
-// printed deck.
+// Checks whole tricks against the slow model in rehearsal_model/, which sees only the trick's text
+// and the printed deck. That folder holds no test of its own.
 import ./helpers { expect_refused_at, printed_deck }
-import ./mat { Amount, Card, Gesture, Mat, Pile, Side, Span }
 import ./notation { read_trick }
-import ./showing { Memory, Name, Place, Reveal, Sight, Suit }
-import ./spelling { Style, facing }
+import ./rehearsal_model/mat { Amount, Card, Gesture, Mat, Pile, Side, Span }
+import ./rehearsal_model/showing { Memory, Name, Place, Reveal, Sight, Suit }
+import ./rehearsal_model/spelling { Style, facing }
 import ./starting_order { starting_order }
 
 // Expands the printed lines to one entry for each position, such as "free" or "AS face up".
