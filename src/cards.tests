@@ -2,6 +2,7 @@
 // is drawn as a card and a way to write it, so the answer doesn't come from reading the name back.
 import ./helpers { expect_refused_at, printed_deck }
 import ./notation { read_trick }
+import ./rehearsal_model/spelling { Separator }
 
 type Pick = playing(rank: Rank, suit: Suit) | other(Other)
 type Rank = Int where it is 1 | 10 | 13
@@ -114,21 +115,15 @@ table Form      | written: Str {
   doubled_quote | `"@"" nail@"`
 }
 
-table Gap | written: Str {
-  space   | " "
-  tab     | "\t"
-  comma   | ","
-  missing | ""
-}
-
-type Row = List<(Form, Gap)> where 1 <= it.size <= 3
+// Each card has a separator after it, or else touches what comes next.
+type Row = List<(Form, Separator?)> where 1 <= it.size <= 3
 
 test "a row has one position for each card that's written, or is refused" (row: Row) {
-  first_gap = each(Gap.all)
-  var line = "reveal{first_gap.written}", is_clear = first_gap != :missing
+  first_gap = each([""] + Separator.all.map(separator => separator.written))
+  var line = "reveal{first_gap}", is_clear = not first_gap.is_empty()
   for index, (form, gap) in row {
-    line.add(form.written.replace("@", "{index + 2}") + gap.written)
-    if gap == :missing or form.written.count("\"") > 2 { is_clear = false }
+    line.add(form.written.replace("@", "{index + 2}") + (gap?.written else ""))
+    if gap is none or form.written.count("\"") > 2 { is_clear = false }
   }
 
   text = "deck 9\n{line}face up"

@@ -1,16 +1,7 @@
 // Checks that a list of piles never has more piles than its commas show, and that commas mean
 // nothing anywhere else.
 import ./helpers { expect_refused_at, printed_deck }
-
-table Separator | written: Str {
-  space         | " "
-  tab           | "\t"
-  wide          | " \t "
-  comma         | ", "
-  bare_comma    | ","
-  late_comma    | " ,"
-  two_commas    | "\t,, "
-}
+import ./rehearsal_model/spelling { Separator }
 
 type WordCount = Int where 1 <= it <= 3
 type WordCounts = List<WordCount> where 2 <= it.size <= 5

@@ -1,5 +1,7 @@
 // What the tests of several files share. There's no test here.
+import ./moves { Facing, Placement, deck }
 import ./notation { read_trick }
+import ./stacking { Demand }
 import ./starting_order { starting_order }
 
 // Returns a trick's listing by position, or fails with the reason why it's refused.
@@ -23,8 +25,11 @@ pub fn outcome(lines: Str) -> Text {
   }
 
   trick.reveals.stack.in_order()
-    .map(demand => {
-      "{demand.placement.depth + 1} {demand.card else "any"} {demand.placement.facing.name}"
-    })
+    .map(each => "{each.placement.depth + 1} {each.card else "any"} {each.placement.facing.name}")
     .join(", ")
+}
+
+// A demand on the deck.
+pub fn demand(card: Str?, depth: Size, facing: Facing) -> Demand {
+  Demand { card, placement: Placement { packet: deck, depth, facing } }
 }

@@ -1,8 +1,4 @@
-import ./moves { Facing, Placement, deck }
-
-fn demand(card: Str?, depth: Size, facing: Facing) -> Demand {
-  Demand { card, placement: Placement { packet: deck, depth, facing } }
-}
+import ./helpers { demand }
 
 test "the positions between the named cards are free" {
   stack = [demand("AS", 1, :up), demand("10H", 2, :down), demand("KD", 11, :down)]

@@ -1,8 +1,5 @@
+import ./helpers { demand }
 import ./moves { Move, deck }
-
-fn demand(card: Str, depth: Size, facing: Facing) -> Demand {
-  Demand { card, placement: Placement { packet: deck, depth, facing } }
-}
 
 test "the plan lists the revealed cards in their starting order" {
   var routine = Routine.new(5)

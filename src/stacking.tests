@@ -1,6 +1,4 @@
-fn demand(card: Str?, depth: Size, facing: Facing) -> Demand {
-  Demand { card, placement: Placement { packet: deck, depth, facing } }
-}
+import ./helpers { demand }
 
 // Merges the demands, as if each had a line and a phase of its own. Lines count from 1.
 fn merged(demands: [Demand]) -> List<Demand> {

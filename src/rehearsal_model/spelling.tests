@@ -2,7 +2,16 @@
 import ./mat { Amount, Gesture, Mat, Pile, Side, Span }
 import ./showing { Name, Reveal }
 
-pub type Separator = space | comma | tab
+// What may stand between two words.
+pub table Separator | written: Str {
+  space             | " "
+  tab               | "\t"
+  wide              | " \t "
+  comma             | ", "
+  bare_comma        | ","
+  late_comma        | " ,"
+  two_commas        | "\t,, "
+}
 
 // The choices that shouldn't change what a line means.
 pub data Style {
@@ -63,17 +72,11 @@ fn Style.card(self, name: Name) -> Text {
 }
 
 fn Style.line(self, plain: Str) -> Text {
-  separator = match @separator {
-    :space => " "
-    :comma => ", "
-    :tab => "\t"
-  }
-
   words = plain.words().map(word => {
     if @is_upper_case and not word.starts_with("\"") { word.upper_ascii() } else { copy word }
   })
 
-  words.join(separator) + if @has_comment { " # of a, \"cut 1" } else { "" }
+  words.join(@separator.written) + if @has_comment { " # of a, \"cut 1" } else { "" }
 }
 
 fn Style.naming(self, preposition: Str, pile: Pile) -> Text {
