@@ -13,7 +13,7 @@ const stack = """
 const four_aces: [u8] = embed "../examples/four-aces.trick"
 const aces_then_flush: [u8] = embed "../examples/aces-then-flush.trick"
 
-fn with_tool(scene: fn()) {
+pub fn with_tool(scene: fn()) {
   scenarios.run(main, autostart: false, files: [("trick", trick)], scene)
 }
 
@@ -26,7 +26,7 @@ fn by_card(lines: [Str]) -> CommandResult {
 }
 
 // The line is refused by name, whichever listing was asked for.
-fn expect_refused(input: Str, number: Int, reason: Str) {
+pub fn expect_refused(input: Str, number: Int, reason: Str) {
   for args in ["-", "--by-card -"] {
     expect run_command(args, input: input)
       == failure(1, "line {number}, `{input.lines()[number - 1]}`: {reason}")
@@ -246,7 +246,7 @@ test "a clash spells another pile as the move that made it did" with scenarios {
   with_tool(() => expect_refused(input, 5, "AS, from line 2, is now at position 1 of pile Right"))
 }
 
-// Punctuation
+// Punctuation, apart from #, which comments.tests has
 
 test "a pile's name of two words isn't taken as two piles" with scenarios {
   reason = "only some of these piles have a comma between them: "
@@ -285,41 +285,6 @@ test "a comma that isn't between two piles of a list is still a space" with scen
             3  QD face down
             4  AS face down
           5-8  free (4 cards)
-
-        """,
-    }
-  })
-}
-
-test "numbering a pile with # doesn't lose the rest of the line" with scenarios {
-  reason = "the `#` after `hand` would hide the rest of the line: "
-    + "leave it out, as in `hand1`, or put a space on each side of it to start a comment"
-  with_tool(() => {
-    touching = "deck 8\npiles hand#1 hand#2\ndeal 4 into hand#1 hand#2\n"
-    expect_refused(touching + "reveal AS face up of hand#1\n", 2, reason)
-    spaced = "deck 8\n#1 opener\ndeal 4 into hand #1 hand #2\n"
-    expect_refused(spaced + "reveal AS face up of hand #1\n", 3, reason)
-  })
-}
-
-test "a # still starts a comment, or is part of a name in quotes" with scenarios {
-  input = """
-      #1 opener
-    deck 6 #six cards
-    cut 1 # 1st cut, for hand#1 and "a"b
-    cut 1,# again
-    reveal "card#1","card #2"\tKH face up
-
-    """
-  with_tool(() => {
-    expect run_command("-", input: input) == CommandResult {
-      stdout: """
-        Starting order, from the top of the deck:
-          1-2  free (2 cards)
-            3  "card#1" face up
-            4  "card #2" face up
-            5  KH face up
-            6  free
 
         """,
     }

@@ -3,7 +3,7 @@
 import ./helpers { expect_refused_at, outcome, printed_deck }
 
 // Each has a pile in place of the @. It's a sound line after `lift 2 onto @`.
-const lines_with_a_pile: List<Text> = [
+pub const lines_with_a_pile: List<Text> = [
   "cut 1 of @",
   "turn over @",
   "turn over top 1 of @",
@@ -94,14 +94,4 @@ test "a name of two words is refused for its missing comma, and not for one of i
   expect outcome("deck 8; piles left hand, right hand") == "2: {reason}"
   expect outcome("{earlier_lines}; {each("deal 2 into", "gather")} left hand, right hand")
     == "4: {reason}"
-}
-
-// There's a pile `hand`, so a line that's cut short at its # could pass for a whole one.
-test "a numbered pile is never taken for the pile without its number" (number: u16) {
-  name = "hand{each("#", " #", "\t#", ", #", "# ", "#no")}{number}"
-  earlier_lines = "deck 8\n{each("", "piles A hand\n")}lift 2 onto hand\n"
-  expect_refused_at(2, "deck 8\npiles A {name}")
-  for line in lines_with_a_pile {
-    expect_refused_at(earlier_lines.lines().size + 1, earlier_lines + line.replace("@", name))
-  }
 }

@@ -5,13 +5,6 @@ test "a line is split at spaces and commas, up to its comment" {
   expect split(each("", " ", "# cut \"5")).is_empty()
 }
 
-test "a # after a word can't touch it, or have a digit straight after it" {
-  expect split(each("cut 5 #note", "cut 5,# note", "cut 5 # 1st cut", "cut 5 #")) == ["cut", "5"]
-  last = each("5", "2C", `"joker #2"`)
-  expect split("a {last}{each("#", "# the end", " #1", ",#0")}") fails Mistake { message }
-    and message.starts_with("the `#` after `{last}` would hide")
-}
-
 test "a name in quotes is one word" {
   expect split(`a "joker, #2" b`) == ["a", `"joker, #2"`, "b"]
   expect Words.new(`a "joker`) fails Mistake { message: "a quote isn't closed" }
