@@ -21,12 +21,12 @@ pub spec fn lists_each_position(runs: [Run], deck_size: Int) -> Bool {
     }
 }
 
-// Whether each position of a run has what the stack demands there, or is free if there's nothing.
-pub spec fn agrees(run: Run, stack: [Demand]) -> Bool {
+// Whether each position of a run has what's demanded there, or is free if there's nothing.
+pub spec fn agrees(run: Run, demands: [Demand]) -> Bool {
   every depth in run.above..run.above + run.count {
     match run.content {
-      :free => not is_revealed(stack, deck, depth)
-      :card(name, facing) => any demand in stack {
+      :free => not is_revealed(demands, deck, depth)
+      :card(name, facing) => any demand in demands {
         demand.placement.depth == depth
           and demand.card == name
           and demand.placement.facing == facing
@@ -36,12 +36,12 @@ pub spec fn agrees(run: Run, stack: [Demand]) -> Bool {
 }
 
 // Whether the demands lie inside the deck, from the top down, with at most one for each position.
-pub spec fn is_in_order(stack: [Demand], deck_size: Int) -> Bool {
-  (every demand in stack {
+pub spec fn is_in_order(demands: [Demand], deck_size: Int) -> Bool {
+  (every demand in demands {
     demand.placement.packet == deck and demand.placement.depth < deck_size
   })
-    and every i in 0..stack.size {
-      every j in 0..i { stack[j].placement.depth < stack[i].placement.depth }
+    and every i in 0..demands.size {
+      every j in 0..i { demands[j].placement.depth < demands[i].placement.depth }
     }
 }
 
@@ -65,16 +65,16 @@ spec fn line(run: Run, width: Int) -> [u8] {
 }
 
 // Lists every position of the deck, from the top.
-pub fn listing(deck_size: Size, stack: [Demand]) -> Text {
-  proved require is_in_order(stack, deck_size)
+pub fn listing(deck_size: Size, demands: [Demand]) -> Text {
+  proved require is_in_order(demands, deck_size)
 
   claim any runs: List<Run> {
     lists_each_position(runs, deck_size)
-      and (every run in runs { agrees(run, stack) })
+      and (every run in runs { agrees(run, demands) })
       and any width: Int { result == page(runs, width) }
   }
 
-  runs = runs_of(deck_size, stack)
+  runs = runs_of(deck_size, demands)
   width = runs.map(run => run.positions().size).max() else 0
   var text = "Starting order, from the top of the deck:\n"
   for at, run in runs {
@@ -89,23 +89,23 @@ pub fn listing(deck_size: Size, stack: [Demand]) -> Text {
 }
 
 // Divides the deck into runs, from the top.
-pub fn runs_of(deck_size: Size, stack: [Demand]) -> List<Run> {
-  proved require is_in_order(stack, deck_size)
+pub fn runs_of(deck_size: Size, demands: [Demand]) -> List<Run> {
+  proved require is_in_order(demands, deck_size)
 
   claim lists_each_position(result, deck_size)
-  claim every run in result { agrees(run, stack) }
+  claim every run in result { agrees(run, demands) }
   claim result.sum(run => run.count) == deck_size
 
   var runs = List<Run>(), listed: Size = 0
-  for at, demand in stack {
-    invariant listed == if at == 0 { 0 } else { stack[at - 1].placement.depth + 1 }
+  for at, demand in demands {
+    invariant listed == if at == 0 { 0 } else { demands[at - 1].placement.depth + 1 }
 
     // So far, the runs are a true listing of the top `listed` cards.
     invariant lists_each_position(runs, listed)
     invariant runs.sum(run => run.count) == listed
 
-    // They agree with the whole stack, since its other demands lie deeper.
-    invariant every run in runs { agrees(run, stack) }
+    // They agree with all of the demands, since the others lie deeper.
+    invariant every run in runs { agrees(run, demands) }
 
     Placement { depth, facing, .. } = demand.placement
     extend(edit runs, Run { above: listed, count: depth - listed, content: :free })

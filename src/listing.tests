@@ -1,8 +1,8 @@
 import ./helpers { demand }
 
 test "the positions between the named cards are free" {
-  stack = [demand("AS", 1, :up), demand("10H", 2, :down), demand("KD", 11, :down)]
-  expect listing(52, stack) == """
+  demands = [demand("AS", 1, :up), demand("10H", 2, :down), demand("KD", 11, :down)]
+  expect listing(52, demands) == """
     Starting order, from the top of the deck:
           1  free
           2  AS face up
@@ -15,13 +15,13 @@ test "the positions between the named cards are free" {
 }
 
 test "unnamed cards share a line only if they're together and face the same way" {
-  stack = [
+  demands = [
     demand(none, 0, :up),
     demand(none, 1, :up),
     demand(none, 2, :down),
     demand(none, 4, :down),
   ]
-  expect listing(5, stack) == """
+  expect listing(5, demands) == """
     Starting order, from the top of the deck:
       1-2  any card face up (2 cards)
         3  any card face down

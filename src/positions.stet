@@ -1,7 +1,7 @@
 // A set of positions on the table.
 //
 // A line reveals cards that lie together, so neighbors share an entry, with a bit for each. With an
-// entry for each card, planning a long row took about 20% longer.
+// entry for each card, revealing a long row took about 20% longer.
 import ./moves { Packet }
 
 pub type Positions { blocks: Map<(Packet, Size), u64> = Map() }

@@ -450,7 +450,10 @@ const every_form = """
   """
 
 // Changes one byte of a valid trick, or cuts the trick short there.
-test "a damaged trick is refused or planned, and never panics" (position: u16, new_byte: u8?) {
+test "a damaged trick is refused or gets a listing, and never panics" (
+  position: u16,
+  new_byte: u8?,
+) {
   expect entries(printed_deck(every_form)).size == 21
   var bytes = copy every_form.bytes
   index = Int(position) % bytes.size

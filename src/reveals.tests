@@ -1,7 +1,7 @@
 import ./helpers { demand }
 import ./moves { Move, deck }
 
-test "the plan lists the revealed cards in their starting order" {
+test "the stack has the revealed cards in their starting order" {
   var routine = Routine.new(5)
   routine.add(Move { packet: deck, action: :cut(4) })
   var reveals = Reveals.new(5)

@@ -99,11 +99,10 @@ pub fn Routine.add(edit self, take move: Move) {
 
 // Returns how a card has to lie in the starting deck, for the moves to leave it lying as `end`.
 pub fn Routine.trace_back(self, end: Placement) -> Placement {
-  require end.depth < @size_of(end.packet)
   proved require end.depth < @size_of(end.packet)
 
   // Since the moves take the result to `end`, no other end is traced back to the same position.
-  claim followed(@steps, spot_of(result)) == spot_of(end)
+  claim final_destination(@steps, spot_of(result)) == spot_of(end)
   claim result.packet == deck and result.depth < @deck_size
   claim every start: List<Card> {
     if start.size == @deck_size {
@@ -114,7 +113,7 @@ pub fn Routine.trace_back(self, end: Placement) -> Placement {
   var placement = end
   for at, step in reverse @steps {
     // The steps that have been undone would carry this placement forward to `end` again.
-    invariant followed(@steps[at..], spot_of(placement)) == spot_of(end)
+    invariant final_destination(@steps[at..], spot_of(placement)) == spot_of(end)
     invariant is_rehearsed(@deck_size, @steps[..at])
     invariant placement.depth < size_after(@deck_size, @steps[..at], placement.packet)
     invariant every start: List<Card> {
@@ -156,7 +155,8 @@ pub fn Routine.trace_back(self, end: Placement) -> Placement {
   placement
 }
 
-// Returns how the moves so far leave a card that lay as `origin` in the starting deck.
+// Returns how the moves so far leave a card that lay as `origin` in the starting deck. Stacking
+// needs only `trace_back`. This is for saying where a card that clashes has got to.
 pub fn Routine.follow(self, origin: Placement) -> Placement {
   proved require origin.packet == deck and origin.depth < @deck_size
 

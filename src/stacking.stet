@@ -15,8 +15,9 @@ pub spec fn is_revealed(demands: [Demand], packet: Int, depth: Int) -> Bool {
 // What one position needs. `line` is the first that revealed its card, by name or not.
 data Need { card: Text?, facing: Facing, line: Int }
 
-// Where a named card starts, the first line that named it, and the last phase that did.
-data Naming { depth: Size, line: Int, phase: Size }
+// Where a named card starts, the first line that named it, and the last moment at which one did. A
+// moment stands for its phase, as in reveals.stet.
+data Naming { depth: Size, line: Int, moment: Size }
 
 pub type Stack {
   needs: Map<Size, Need> = Map(),    // By depth. A position that isn't here is free.
@@ -73,12 +74,12 @@ pub spec fn lies_within(stack: Stack, deck_size: Int) -> Bool {
 
 pub fn Stack.new() -> Stack { Stack {} }
 
-// Returns the last phase that named a card, given its identity.
-pub fn Stack.last_named(self, known_as: Str) -> Size? { @names.get(known_as)?.phase }
+// Returns the last moment at which a card was named, given its identity.
+pub fn Stack.last_named(self, known_as: Str) -> Size? { @names.get(known_as)?.moment }
 
 // Merges in a demand on the starting deck, unless it clashes. `known_as` is its card's identity,
 // which is too slow to work out twice.
-pub fn Stack.add(edit self, take demand: Demand, known_as: Text?, line: Int, phase: Size) {
+pub fn Stack.add(edit self, take demand: Demand, known_as: Text?, line: Int, moment: Size) {
   proved require known_as == demand.card.map(name => identity(name))
 
   // The stack now asks for what it did and for this demand, and nothing more.
@@ -106,14 +107,14 @@ pub fn Stack.add(edit self, take demand: Demand, known_as: Text?, line: Int, pha
 
   claim if succeeds {
     every card: Text {
-      @last_named(card) == if known_as == card { phase } else { (old self).last_named(card) }
+      @last_named(card) == if known_as == card { moment } else { (old self).last_named(card) }
     }
   }
 
   Placement { depth, facing, .. } = demand.placement
   if @clash(known_as, depth, facing) is some(clash) { fail clash }
   if known_as is some(card) {
-    @names.get_or_insert(card, Naming { depth, line, phase }).phase = phase
+    @names.get_or_insert(card, Naming { depth, line, moment }).moment = moment
   }
 
   edit need = @needs.get_or_insert(depth, Need { card: none, facing, line })
@@ -148,7 +149,8 @@ pub fn Stack.in_order(self) -> List<Demand> {
     (every demand in result { meets(start, demand) }) == satisfies(start, self)
   }
 
-  // The plan can be followed: it stays inside the deck, and no position or card appears twice.
+  // A deck can be stacked this way: the demands stay inside it, and none repeats a position or a
+  // card.
   claim every demand in result { demand.placement.packet == deck }
   claim every deck_size: Size {
     if lies_within(self, deck_size) {

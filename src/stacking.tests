@@ -1,10 +1,10 @@
 import ./helpers { demand }
 
-// Merges the demands, as if each had a line and a phase of its own. Lines count from 1.
+// Merges the demands, as if each had a line and a moment of its own. Lines count from 1.
 fn merged(demands: [Demand]) -> List<Demand> {
   var stack = Stack.new()
   for at, next in demands {
-    stack.add(next, next.card.map(name => identity(name)), line: at + 1, phase: at)
+    stack.add(next, next.card.map(name => identity(name)), line: at + 1, moment: at)
   }
 
   stack.in_order()

@@ -1,5 +1,5 @@
 // Answers a trick with the text that the magician stacks his deck from. The claim here carries the
-// rules in NOTES.md from the plan to that text.
+// rules in NOTES.md from the stack to that text.
 part proofs/starting_order
 
 import ./by_card { listing_by_card, shows_by_card }
@@ -67,25 +67,29 @@ pub fn starting_order(trick: Trick, is_by_card: Bool = false) -> Text {
   claim answers(result, trick, is_by_card)
 
   deck_size = trick.routine.deck_size
-  stack = trick.reveals.stack.in_order()
+  demands = trick.reveals.stack.in_order()
   prove every runs: List<Run> {
-    if lists_each_position(runs, deck_size) and (every run in runs { agrees(run, stack) }) {
+    if lists_each_position(runs, deck_size) and (every run in runs { agrees(run, demands) }) {
       is_right(runs, trick)
     }
   } by {
-    runs_repeat_no_card(runs, stack, deck_size)
+    runs_repeat_no_card(runs, demands, deck_size)
     prove every start: List<Card> {
       if start.size == deck_size {
         is_stacked_as(start, runs) == gives_every_reveal(start, trick)
       }
     } by {
-      // The listing asks for what the stack does.
-      runs_ask_what_the_stack_does(runs, stack, start)
+      // The listing asks for what the stack's demands do.
+      runs_ask_what_is_demanded(runs, demands, start)
 
       // And the stack asks for what the reveals do.
       stack_gives_all(trick.reveals, trick.routine, start)
     }
   }
 
-  if is_by_card { listing_by_card(runs_of(deck_size, stack)) } else { listing(deck_size, stack) }
+  if is_by_card {
+    listing_by_card(runs_of(deck_size, demands))
+  } else {
+    listing(deck_size, demands)
+  }
 }

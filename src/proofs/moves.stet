@@ -155,7 +155,7 @@ pub spec fn spot_of(placement: Placement) -> Spot {
 }
 
 // Where a move sends a card. It's the inverse of `undo`, which is why no two cards are ever traced
-// back to one position.
+// back to one position. Only claims use this, and the code goes forward by `Move.redo`.
 pub spec fn destination(move: Move, size: Int, from: Spot) -> Spot {
   depth = from.depth
   if from.packet != move.packet {

@@ -69,8 +69,10 @@ proof fn one_step_back(start: [Card], steps: [Step], at: Int, after: Placement, 
   )
 }
 
-// Where the steps send a card.
-pub spec fn followed(steps: [Step], from: Spot) -> Spot {
+// Where the steps send a card. It's here only so that `trace_back` can claim to be one-to-one.
+// `Routine.follow` also goes forward, but it's code, which finds a card for a clash's message. The
+// two share nothing, so that a slip in the code can't change what the claim means.
+pub spec fn final_destination(steps: [Step], from: Spot) -> Spot {
   first = steps.first() else return from
-  followed(steps[1..], moves.destination(first.move, first.size, from))
+  final_destination(steps[1..], moves.destination(first.move, first.size, from))
 }
