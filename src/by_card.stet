@@ -1,6 +1,6 @@
 // Writes the starting order by card, so that the magician can look up where each one goes.
 import ./cards { pack_size, place_in_pack }
-import ./listing { Content, Run }
+import ./runs { Content, Run }
 
 // Whether the text has one line for each run that isn't free, and then counts the free positions.
 // It doesn't say what order the lines are in.

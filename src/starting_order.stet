@@ -3,11 +3,12 @@
 part proofs/starting_order
 
 import ./by_card { listing_by_card, shows_by_card }
+import ./by_position { listing_by_position, shows_by_position }
 import ./cards { name_one_card }
 import ./hands { Card }
-import ./listing { Run, agrees, covers, is_in_order, listing, lists_each_position, page, runs_of }
 import ./notation { Trick }
 import ./reveals { gives_all, stack_gives_all }
+import ./runs { Run, agrees, covers, is_in_order, lists_each_position, runs_of }
 import ./stacking { Demand, is_revealed, meets }
 
 // Whether a deck has what each line of the listing asks for.
@@ -54,11 +55,7 @@ spec fn is_right(runs: [Run], trick: Trick) -> Bool {
 pub spec fn answers(text: [u8], trick: Trick, is_by_card: Bool) -> Bool {
   any runs: List<Run> {
     is_right(runs, trick)
-      and if is_by_card {
-        shows_by_card(text, runs)
-      } else {
-        any width: Int { text == page(runs, width) }
-      }
+      and if is_by_card { shows_by_card(text, runs) } else { shows_by_position(text, runs) }
   }
 }
 
@@ -66,30 +63,28 @@ pub fn starting_order(trick: Trick, is_by_card: Bool = false) -> Text {
   claim terminates
   claim answers(result, trick, is_by_card)
 
+  runs = runs_for(trick)
+  if is_by_card { listing_by_card(runs) } else { listing_by_position(runs) }
+}
+
+fn runs_for(trick: Trick) -> List<Run> {
+  claim is_right(result, trick)
+
   deck_size = trick.routine.deck_size
   demands = trick.reveals.stack.in_order()
-  prove every runs: List<Run> {
-    if lists_each_position(runs, deck_size) and (every run in runs { agrees(run, demands) }) {
-      is_right(runs, trick)
+  runs = runs_of(deck_size, demands)
+  proof runs_repeat_no_card(runs, demands, deck_size)
+  prove every start: List<Card> {
+    if start.size == deck_size {
+      is_stacked_as(start, runs) == gives_every_reveal(start, trick)
     }
   } by {
-    runs_repeat_no_card(runs, demands, deck_size)
-    prove every start: List<Card> {
-      if start.size == deck_size {
-        is_stacked_as(start, runs) == gives_every_reveal(start, trick)
-      }
-    } by {
-      // The listing asks for what the stack's demands do.
-      runs_ask_what_is_demanded(runs, demands, start)
+    // The runs ask for what the stack's demands do.
+    runs_ask_what_is_demanded(runs, demands, start)
 
-      // And the stack asks for what the reveals do.
-      stack_gives_all(trick.reveals, trick.routine, start)
-    }
+    // And the stack asks for what the reveals do.
+    stack_gives_all(trick.reveals, trick.routine, start)
   }
 
-  if is_by_card {
-    listing_by_card(runs_of(deck_size, demands))
-  } else {
-    listing(deck_size, demands)
-  }
+  runs
 }

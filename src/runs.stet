@@ -1,4 +1,4 @@
-// Writes the starting order for the magician to read.
+// Divides the starting deck into runs of positions, which both listings are written from.
 import ./moves { Facing, Placement, deck }
 import ./stacking { Demand, is_revealed }
 
@@ -45,49 +45,6 @@ pub spec fn is_in_order(demands: [Demand], deck_size: Int) -> Bool {
     }
 }
 
-// The text that shows the runs, a line for each, with their positions padded to `width`.
-pub spec fn page(runs: [Run], width: Int) -> [u8] {
-  "Starting order, from the top of the deck:\n".bytes + runs.flat_map(run => line(run, width))
-}
-
-spec fn line(run: Run, width: Int) -> [u8] {
-  first = signed_decimal(run.above + 1)
-  last = signed_decimal(run.above + run.count)
-  positions = if run.count == 1 { first } else { first + "-" + last }
-  content = match run.content {
-    :free => "free".bytes
-    :card(name, :up) => (name else "any card").bytes + " face up"
-    :card(name, :down) => (name else "any card").bytes + " face down"
-  }
-
-  count = if run.count > 1 { " (" + signed_decimal(run.count) + " cards)" } else { [] }
-  "  " + positions.pad_start(width, ' ') + "  " + content + count + "\n"
-}
-
-// Lists every position of the deck, from the top.
-pub fn listing(deck_size: Size, demands: [Demand]) -> Text {
-  proved require is_in_order(demands, deck_size)
-
-  claim any runs: List<Run> {
-    lists_each_position(runs, deck_size)
-      and (every run in runs { agrees(run, demands) })
-      and any width: Int { result == page(runs, width) }
-  }
-
-  runs = runs_of(deck_size, demands)
-  width = runs.map(run => run.positions().size).max() else 0
-  var text = "Starting order, from the top of the deck:\n"
-  for at, run in runs {
-    invariant text == page(runs[..at], width)
-
-    text.add("  {run.positions().pad_start(width)}  {run.content.words()}")
-    if run.count > 1 { text.add(" ({run.count} cards)") }
-    text.add("\n")
-  }
-
-  text
-}
-
 // Divides the deck into runs, from the top.
 pub fn runs_of(deck_size: Size, demands: [Demand]) -> List<Run> {
   proved require is_in_order(demands, deck_size)
@@ -131,11 +88,4 @@ fn extend(edit runs: List<Run>, take run: Run) {
 
 pub fn Run.positions(self) -> Text {
   if @count == 1 { "{@above + 1}" } else { "{@above + 1}-{@above + @count}" }
-}
-
-fn Content.words(self) -> Text {
-  match self {
-    :free => "free"
-    :card(name, facing) => "{name else "any card"} face {facing.name}"
-  }
 }

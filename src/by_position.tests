@@ -1,8 +1,9 @@
 import ./helpers { demand }
+import ./runs { runs_of }
 
 test "the positions between the named cards are free" {
   demands = [demand("AS", 1, :up), demand("10H", 2, :down), demand("KD", 11, :down)]
-  expect listing(52, demands) == """
+  expect listing_by_position(runs_of(52, demands)) == """
     Starting order, from the top of the deck:
           1  free
           2  AS face up
@@ -21,7 +22,7 @@ test "unnamed cards share a line only if they're together and face the same way"
     demand(none, 2, :down),
     demand(none, 4, :down),
   ]
-  expect listing(5, demands) == """
+  expect listing_by_position(runs_of(5, demands)) == """
     Starting order, from the top of the deck:
       1-2  any card face up (2 cards)
         3  any card face down
