@@ -1,10 +1,8 @@
 // Gathers piles, as a series of lifts.
 import ./hands { Card }
-import ./moves { Move, Packet, Refusal, Transfer }
+import ./moves { Move, Refusal, Transfer }
+import ./packets { Packet, hand }
 import ./routine { Routine, Step, performed, size_is_true }
-
-// Holds the piles while they're gathered, because the destination may be one of them.
-pub const hand: Packet = 1
 
 // The cards of some piles once the steps are done, stacked with the first pile on top.
 pub spec fn stacked(start: [Card], steps: [Step], piles: [Packet]) -> [Card] {

@@ -1,6 +1,7 @@
 // What the moves do to real cards, performed forward as the spec describes them. The claims are
 // stated in these terms, so this shares the moves' types with the program but none of its code.
-import ./moves { Deal, Move, Packet, Shuffle }
+import ./moves { Deal, Move, Shuffle }
+import ./packets { Packet }
 
 pub data Card { name: Text, is_face_up: Bool }
 

@@ -1,6 +1,7 @@
 // What the tests of several files share. There's no test here.
-import ./moves { Facing, Placement, deck }
+import ./moves { Facing, Placement }
 import ./notation { read_trick }
+import ./packets { deck }
 import ./stacking { Demand }
 import ./starting_order { starting_order }
 

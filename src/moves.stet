@@ -4,10 +4,7 @@
 part proofs/moves
 
 import ./hands { Card }
-
-// Packets are numbered. The trick starts with every card in the deck.
-pub type Packet = Size
-pub const deck: Packet = 0
+import ./packets { Packet }
 
 pub type Facing = up | down
 

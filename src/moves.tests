@@ -1,3 +1,5 @@
+import ./packets { deck }
+
 // Lists where each card of a packet came from, top first, given that the deck had `size` cards.
 // "3" is the deck's third card, and "3*" is that card turned over.
 fn origins(action: Action, size: Size, packet: Packet, size_after: Size) -> Text {

@@ -3,10 +3,9 @@
 part packet_names, read_moves, read_reveal
 
 import ./cards { card_named }
-import ./gathering { gather, hand }
-import ./moves {
-  Action, Deal, Facing, Group, Half, Move, Packet, Placement, Shuffle, Transfer, deck,
-}
+import ./gathering { gather }
+import ./moves { Action, Deal, Facing, Group, Half, Move, Placement, Shuffle, Transfer }
+import ./packets { Packet, Piles, deck, hand, is_on_table }
 import ./reveals { Repeat, Reveals, fits, max_revealed }
 import ./routine { Routine }
 import ./stacking { Clash, Demand }
@@ -27,24 +26,13 @@ pub fn Rejection.message(self) -> Text {
 }
 
 // The trick so far.
-type Reader {
-  routine: Routine,
-  reveals: Reveals,
-  piles: Map<Text, Packet> = Map(),  // Those that a move has made, by their names in lower case.
-  spellings: List<Text> = [],        // The same piles' names, as those moves wrote them.
-  listed: Set<Text>? = none,         // The only names that piles may have, if the trick lists them.
-}
+type Reader { routine: Routine, reveals: Reveals, piles: Piles = Piles.new() }
   // The hand is empty between lines, so a gather neither leaves cards behind nor picks up strays.
   claim @routine.size_of(hand) == 0
-  // Each name has a packet of its own, which isn't the deck or the hand.
-  claim every index, pile in @piles.entry_list() { pile.value == hand + 1 + index }
-  // No card is ever on a pile that isn't listed: only the deck and the named piles have cards, and
-  // each of those names is in the list.
+  // No card is ever on a pile that isn't listed: only the deck and the piles that were made have
+  // cards, and Piles makes none that isn't in the list.
   claim every packet: Packet {
-    if packet > hand + @piles.size { @routine.size_of(packet) == 0 }
-  }
-  claim if @listed is some(names) {
-    every name, _ in @piles { names.has(name) }
+    if not is_on_table(@piles, packet) { @routine.size_of(packet) == 0 }
   }
 
 // Whether each move and each revealed card that was handed on so far was accepted.
@@ -105,7 +93,7 @@ fn Reader.read_statement(edit self, edit words: Words, line: Int) {
   claim fits(@reveals, @routine)
 
   // A list of piles stays as it is for the rest of the trick.
-  claim if old @listed is not none { identical(@listed, old @listed) }
+  claim if old @piles.listed is not none { identical(@piles.listed, old @piles.listed) }
 
   if words.accept("piles") { return @read_pile_list(edit words) }
   if words.accept("reveal") { return @read_reveal(edit words, line) }

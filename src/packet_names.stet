@@ -40,35 +40,39 @@ fn check_commas(words: Words) {
 // piles NAME...
 fn Reader.read_pile_list(edit self, edit words: Words) {
   // It makes no pile, and moves no card.
-  claim identical(self, Reader { ..old self, listed: @listed })
-  claim if succeeds { @listed is not none }
+  claim identical(self, Reader { ..old self, piles: @piles })
+  claim every packet: Packet {
+    is_on_table(@piles, packet) == is_on_table(old @piles, packet)
+  }
 
-  is_after_deck =
-    @listed is none and @piles.is_empty() and @routine.steps.is_empty() and @reveals.count == 0
+  claim if succeeds { @piles.listed is not none }
+
+  is_after_deck = @piles.listed is none
+    and @piles.is_empty()
+    and @routine.steps.is_empty()
+    and @reveals.count == 0
   if not is_after_deck {
     fail Mistake { message: "piles are listed only once, straight after the deck's size" }
   }
 
   check_commas(words)
-  var names = Set<Text>()
-  while names.is_empty() or words.peek() is not none {
+  while @piles.listed is none or words.peek() is not none {
     if words.is_at("deck") {
       fail Mistake { message: "the deck can't be listed as a pile" }
     }
 
     name = peek_name(words) else fail words.expected("the name of a pile")
-    if names.has(name.lower_ascii()) { fail Mistake { message: "pile {name} is listed twice" } }
-    names.add(name.lower_ascii())
+    if not @piles.add_to_list(name) { fail Mistake { message: "pile {name} is listed twice" } }
     words.skip()
   }
-
-  @listed = names
 }
 
 // Returns the next word, which has to be a name that this trick allows for a pile.
 fn Reader.peek_pile_name(self, words: Words) -> Str {
+  from words
+
   name = peek_name(words) else fail words.expected("the name of a pile")
-  if @listed is some(names) and not names.has(name.lower_ascii()) {
+  if not @piles.allows(name) {
     fail Mistake { message: "pile {name} isn't listed in the `piles` line" }
   }
 
@@ -82,30 +86,29 @@ fn Reader.the_deck(self) -> Named {
 // Returns what a message calls a packet that the line itself doesn't name.
 fn Reader.title_of(self, packet: Packet) -> Text {
   if packet == deck { return @the_deck().title }
-  "pile {@spellings.get(packet - hand - 1) else panic("a card is in the deck or a named pile")}"
+  "pile {@piles.spelling(packet) else panic("a card is in the deck or a named pile")}"
 }
 
 // Reads the name of a packet that has been made already, though it may be empty now.
 fn Reader.read_packet(self, edit words: Words) -> Named {
   if words.accept("deck") { return @the_deck() }
   name = @peek_pile_name(words)
-  packet = @piles.get(name.lower_ascii()) else fail Mistake { message: "there's no pile {name}" }
+  packet = @piles.find(name) else fail Mistake { message: "there's no pile {name}" }
   words.skip()
   Named { packet, title: "pile {name}", size: @routine.size_of(packet) }
 }
 
 // Reads the name of a packet to put cards on. A new name starts a new pile.
 fn Reader.read_destination(edit self, edit words: Words) -> Packet {
-  claim if succeeds { result != hand and result <= hand + @piles.size }
-  claim @piles.size >= old @piles.size
-
-  if not words.is_at("deck") {
-    name = copy @peek_pile_name(words)
-    unused = hand + 1 + @piles.size
-    if @piles.get_or_insert(name.lower_ascii(), unused) == unused { @spellings.push(name) }
+  claim if succeeds { is_on_table(@piles, result) }
+  claim every packet: Packet {
+    if is_on_table(old @piles, packet) { is_on_table(@piles, packet) }
   }
 
-  @read_packet(edit words).packet
+  if words.accept("deck") { return deck }
+  pile = @piles.find_or_make(@peek_pile_name(words))
+  words.skip()
+  pile
 }
 
 // Reads which packet a line works on, if `is_named`. Otherwise it works on the deck.

@@ -2,7 +2,7 @@
 //
 // A line reveals cards that lie together, so neighbors share an entry, with a bit for each. With an
 // entry for each card, revealing a long row took about 20% longer.
-import ./moves { Packet }
+import ./packets { Packet }
 
 pub type Positions { blocks: Map<(Packet, Size), u64> = Map() }
 

@@ -157,7 +157,7 @@ fn Reader.read_cards_taken(self, edit words: Words) -> (Named, Size) {
 fn Reader.perform(edit self, source: Named, take action: Action) {
   proved require source.packet != hand and not puts_cards_on(action, hand)
   proved require every packet: Packet {
-    if puts_cards_on(action, packet) { packet <= hand + @piles.size }
+    if puts_cards_on(action, packet) { is_on_table(@piles, packet) }
   }
 
   @routine.add(Move { packet: source.packet, action }) catch refusal {

@@ -5,7 +5,8 @@
 // its own line.
 import ./cards { identity, name_one_card }
 import ./hands { Card }
-import ./moves { Facing, Packet, Placement }
+import ./moves { Facing, Placement }
+import ./packets { Packet }
 import ./positions { Positions }
 import ./routine { Routine, Step, performed }
 import ./stacking { Clash, Demand, Stack, has_twice, lies_within, meets, satisfies }

@@ -1,5 +1,6 @@
 import ./helpers { demand }
-import ./moves { Move, deck }
+import ./moves { Move }
+import ./packets { deck }
 
 test "the stack has the revealed cards in their starting order" {
   var routine = Routine.new(5)

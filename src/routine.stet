@@ -2,7 +2,8 @@
 part proofs/routine
 
 import ./hands { Card }
-import ./moves { Move, Packet, Placement, Spot, deck, spot_of }
+import ./moves { Move, Placement, Spot, spot_of }
+import ./packets { Packet, deck }
 
 // A move, with the number of cards that its packet had beforehand.
 pub data Step { move: Move, size: Size }

@@ -1,5 +1,6 @@
 // Divides the starting deck into runs of positions, which both listings are written from.
-import ./moves { Facing, Placement, deck }
+import ./moves { Facing, Placement }
+import ./packets { deck }
 import ./stacking { Demand, is_revealed }
 
 // What a position has to hold. If `name` is none, any card will do.

@@ -1,7 +1,8 @@
 // What the starting deck needs, as the demands of several reveals are merged into it.
 import ./cards { identity, name_one_card }
 import ./hands { Card }
-import ./moves { Facing, Placement, deck }
+import ./moves { Facing, Placement }
+import ./packets { deck }
 
 // A card that has to lie a certain way. If `card` is none, any card will do.
 pub data Demand { card: Text?, placement: Placement }
