@@ -27,15 +27,34 @@ fn peek_name(words: Words) -> Str? {
   if is_name(word) { word } else { none }
 }
 
-// Refuses the list of piles that comes next if it's like `spectator, my hand`. Call this before
-// reading the names, or the reason could be about a pile that was never meant, such as `my`.
-fn check_commas(words: Words) {
-  (first, second) = words.find_missing_comma(is_name) else return
-  fail Mistake {
-    message: "only some of these piles have a comma between them: "
-      + "write `{first}, {second}` for two piles, or `{first}-{second}` for one",
-  }
+fn read_name(edit words: Words) -> Str {
+  name = peek_name(words) else fail words.expected("the name of a pile")
+  words.skip()
+  name
 }
+
+// Reads one or more names. Their commas are checked before any of them is looked up, or the reason
+// for refusing `spectator, my hand` could be about a pile that was never meant, such as `my`.
+fn read_names(edit words: Words) -> List<Str> {
+  claim if succeeds { result.size > 0 }
+
+  if words.find_missing_comma(is_name) is some((first, second)) {
+    fail Mistake {
+      message: "only some of these piles have a comma between them: "
+        + "write `{first}, {second}` for two piles, or `{first}-{second}` for one",
+    }
+  }
+
+  var names: List<Str> = [read_name(edit words)]
+  while peek_name(words) is some(name) {
+    names.push(name)
+    words.skip()
+  }
+
+  names
+}
+
+fn is_deck(name: Str) -> Bool { name.equals_no_case_ascii("deck") }
 
 // piles NAME...
 fn Reader.read_pile_list(edit self, edit words: Words) {
@@ -55,28 +74,21 @@ fn Reader.read_pile_list(edit self, edit words: Words) {
     fail Mistake { message: "piles are listed only once, straight after the deck's size" }
   }
 
-  check_commas(words)
-  while @piles.listed is none or words.peek() is not none {
-    if words.is_at("deck") {
+  for name in read_names(edit words) {
+    if is_deck(name) {
       fail Mistake { message: "the deck can't be listed as a pile" }
     }
 
-    name = peek_name(words) else fail words.expected("the name of a pile")
     if not @piles.add_to_list(name) { fail Mistake { message: "pile {name} is listed twice" } }
-    words.skip()
   }
+
+  if words.peek() is not none { fail words.expected("the name of a pile") }
 }
 
-// Returns the next word, which has to be a name that this trick allows for a pile.
-fn Reader.peek_pile_name(self, words: Words) -> Str {
-  from words
-
-  name = peek_name(words) else fail words.expected("the name of a pile")
+fn Reader.check_listed(self, name: Str) {
   if not @piles.allows(name) {
     fail Mistake { message: "pile {name} isn't listed in the `piles` line" }
   }
-
-  name
 }
 
 fn Reader.the_deck(self) -> Named {
@@ -89,31 +101,29 @@ fn Reader.title_of(self, packet: Packet) -> Text {
   "pile {@piles.spelling(packet) else panic("a card is in the deck or a named pile")}"
 }
 
-// Reads the name of a packet that has been made already, though it may be empty now.
-fn Reader.read_packet(self, edit words: Words) -> Named {
-  if words.accept("deck") { return @the_deck() }
-  name = @peek_pile_name(words)
+// Returns a packet that has been made already, though it may be empty now.
+fn Reader.packet_named(self, name: Str) -> Named {
+  if is_deck(name) { return @the_deck() }
+  @check_listed(name)
   packet = @piles.find(name) else fail Mistake { message: "there's no pile {name}" }
-  words.skip()
   Named { packet, title: "pile {name}", size: @routine.size_of(packet) }
 }
 
-// Reads the name of a packet to put cards on. A new name starts a new pile.
-fn Reader.read_destination(edit self, edit words: Words) -> Packet {
+// Returns a packet to put cards on. A new name starts a new pile.
+fn Reader.destination_named(edit self, name: Str) -> Packet {
   claim if succeeds { is_on_table(@piles, result) }
   claim every packet: Packet {
     if is_on_table(old @piles, packet) { is_on_table(@piles, packet) }
   }
 
-  if words.accept("deck") { return deck }
-  pile = @piles.find_or_make(@peek_pile_name(words))
-  words.skip()
-  pile
+  if is_deck(name) { return deck }
+  @check_listed(name)
+  @piles.find_or_make(name)
 }
 
 // Reads which packet a line works on, if `is_named`. Otherwise it works on the deck.
 fn Reader.read_source(self, edit words: Words, is_named: Bool) -> Named {
-  source = if is_named { @read_packet(edit words) } else { @the_deck() }
+  source = if is_named { @packet_named(read_name(edit words)) } else { @the_deck() }
   if source.size == 0 { fail Mistake { message: "{source.title} has no cards" } }
   source
 }

@@ -114,9 +114,8 @@ fn Reader.read_deal(edit self, edit words: Words) {
 
   (source, count) = @read_cards_taken(edit words)
   words.keyword("into")
-  check_commas(words)
-  var piles: List<Packet> = [@read_destination(edit words)]
-  while peek_name(words) is not none { piles.push(@read_destination(edit words)) }
+  var piles = List<Packet>()
+  for name in read_names(edit words) { piles.push(@destination_named(name)) }
   is_turning = words.accept("turning")
   if is_turning { words.keyword("each") }
   words.end()
@@ -129,7 +128,7 @@ fn Reader.read_lift(edit self, edit words: Words) {
 
   (source, count) = @read_cards_taken(edit words)
   words.keyword("onto")
-  onto = @read_destination(edit words)
+  onto = @destination_named(read_name(edit words))
   words.end()
   @perform(source, :lift(Transfer { onto, count }))
 }
@@ -138,11 +137,11 @@ fn Reader.read_lift(edit self, edit words: Words) {
 fn Reader.read_gather(edit self, edit words: Words) {
   claim if succeeds { nothing_was_refused() }
 
-  check_commas(words)
-  first = @read_packet(edit words)
+  names = read_names(edit words)
+  first = @packet_named(names[0])
   var piles: List<Packet> = [first.packet]
-  while peek_name(words) is not none { piles.push(@read_packet(edit words).packet) }
-  onto = if words.accept("onto") { @read_destination(edit words) } else { deck }
+  for name in names[1..] { piles.push(@packet_named(name).packet) }
+  onto = if words.accept("onto") { @destination_named(read_name(edit words)) } else { deck }
   words.end()
   gather(edit @routine, piles, onto) catch refusal { fail explain_move(refusal, first) }
 }
