@@ -115,7 +115,12 @@ fn Reader.read_deal(edit self, edit words: Words) {
   (source, count) = @read_cards_taken(edit words)
   words.keyword("into")
   var piles = List<Packet>()
-  for name in read_names(edit words) { piles.push(@destination_named(name)) }
+  for name in read_names(edit words) {
+    invariant every pile in piles { is_on_table(@piles, pile) }
+
+    piles.push(@destination_named(name))
+  }
+
   is_turning = words.accept("turning")
   if is_turning { words.keyword("each") }
   words.end()
