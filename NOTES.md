@@ -25,7 +25,8 @@ None.
 ## Other rules
 Which mistake is reported:
 - Only the first mistake in a file is reported.
-- A quote that isn't closed is refused for that, even if a name in quotes also touches a word.
+- A line is refused first for a line break inside it, then for a quote that isn't closed, then for
+  its `#`, and only then for a name in quotes that touches a word.
 - A list's commas are checked before its names, so `piles left hand, right hand` is refused for a
   missing comma, and not for listing `hand` twice.
 - A reveal's cards are checked from the top, once its line has been read and fits its packet. A card

@@ -7,61 +7,59 @@ pub data Mistake { message: Text }
 const separators = ascii_set(" \t,")
 const word_ends = ascii_set(" \t,#\"")
 
-type Word { text: Str, follows_comma: Bool }
+// What comes before a word or a comment. Any gap that has a comma in it is a `comma`.
+type Gap = missing | blank | comma
+
+type Word { gap: Gap, text: Str }
+type Comment { gap: Gap, starts_with_digit: Bool }
+
 pub type Words { words: List<Word>, position: Size = 0 }
 
-// Spaces and commas separate words, and # starts a comment. A name in quotes is one word, which
-// keeps its quotes and can't touch another.
+// Splits a line into words, unless its punctuation looks like a slip.
 pub fn Words.new(line: Str) -> Words {
-  if line.trim().chars.any(is_unusual_line_break) {
-    fail Mistake {
-      message: "there's an unusual line break inside this line: end each line with LF or CR LF",
-    }
-  }
+  (words, comment) = split_line(line)
 
-  var scanner = scan.new(line), words = List<Word>(), touching: (Str, Str)? = none
+  // The first of these to fail gives the reason. A lost quote also makes words touch, so quotes
+  // have to come before that.
+  check_line_breaks(line)
+  check_quotes(words)
+  check_comment(words, comment)
+  check_touching(words)
+  Words { words }
+}
+
+// Spaces and commas separate words, and # starts a comment. A name in quotes is one word, which
+// keeps its quotes. If it isn't closed, it takes the rest of the line.
+fn split_line(line: Str) -> (List<Word>, Comment?) {
+  var scanner = scan.new(line), words = List<Word>()
   loop {
-    gap = scanner.eat_while(separators)
-    if scanner.is_at_end() { break }
+    gap = gap_of(scanner.eat_while(separators))
+    if scanner.is_at_end() { return (words, none) }
     if scanner.eat("#") {
-      // After a word, this could be meant as part of a name, as in `hand#1` or `hand #1`.
-      is_unclear = gap.is_empty() or scanner.peek() is some('0'..='9')
-      if is_unclear and words.last() is some(last) { fail unclear_comment(last.text) }
-      break
+      return (words, Comment { gap, starts_with_digit: scanner.peek() is some('0'..='9') })
     }
 
     start = scanner.offset()
     if scanner.eat("\"") {
       _ = scanner.eat_until('"')
-      if not scanner.eat("\"") { fail Mistake { message: "a quote isn't closed" } }
+      _ = scanner.eat("\"")
     } else {
       _ = scanner.eat_until_one_of(word_ends)
     }
 
-    text = scanner.text_since(start)
-    if gap.is_empty() and touching is none and words.last() is some(last) {
-      touching = (last.text, text)
+    words.push(Word { gap, text: scanner.text_since(start) })
+  }
+}
+
+fn gap_of(between: Str) -> Gap {
+  if between.is_empty() { :missing } else if between.has(',') { :comma } else { :blank }
+}
+
+fn check_line_breaks(line: Str) {
+  if line.trim().chars.any(is_unusual_line_break) {
+    fail Mistake {
+      message: "there's an unusual line break inside this line: end each line with LF or CR LF",
     }
-
-    words.push(Word { text, follows_comma: gap.has(',') })
-  }
-
-  // This waits until the end, since a lost quote also makes words touch, and is the better reason.
-  if touching is some((first, second)) { fail touching_words(first, second) }
-  Words { words }
-}
-
-fn touching_words(first: Str, second: Str) -> Mistake {
-  Mistake {
-    message: "`{first}` touches `{second}`: "
-      + "put a space between them, or if they're one name, leave out the quotes inside it",
-  }
-}
-
-fn unclear_comment(last_word: Str) -> Mistake {
-  Mistake {
-    message: "the `#` after `{last_word}` would hide the rest of the line: "
-      + "leave it out, as in `hand1`, or put a space on each side of it to start a comment",
   }
 }
 
@@ -69,6 +67,37 @@ fn unclear_comment(last_word: Str) -> Mistake {
 // comment.
 fn is_unusual_line_break(char: Char) -> Bool {
   char is '\r' | '\u{b}' | '\u{c}' | '\u{85}' | '\u{2028}' | '\u{2029}'
+}
+
+// Only the last word can have a quote that isn't closed.
+fn check_quotes(words: [Word]) {
+  if words.last()?.text.strip_prefix("\"") is some(rest) and not rest.ends_with("\"") {
+    fail Mistake { message: "a quote isn't closed" }
+  }
+}
+
+// After a word, a # could be meant as part of a name, as in `hand#1` or `hand #1`.
+fn check_comment(words: [Word], comment: Comment?) {
+  Comment { gap, starts_with_digit } = comment else return
+  last = words.last() else return
+  if gap == :missing or starts_with_digit {
+    fail Mistake {
+      message: "the `#` after `{last.text}` would hide the rest of the line: "
+        + "leave it out, as in `hand1`, or put a space on each side of it to start a comment",
+    }
+  }
+}
+
+// Two words can touch only if one is a name in quotes.
+fn check_touching(words: [Word]) {
+  for index in 1..words.size {
+    if words[index].gap == :missing {
+      fail Mistake {
+        message: "`{words[index - 1].text}` touches `{words[index].text}`: "
+          + "put a space between them, or if they're one name, leave out the quotes inside it",
+      }
+    }
+  }
 }
 
 pub fn Words.peek(self) -> Str? { @words.get(@position)?.text }
@@ -111,14 +140,14 @@ fn too_large(digits: Str) -> Mistake { Mistake { message: "{digits} is too large
 // commas between only some of its items, returns the first two neighbors that have none.
 pub fn Words.find_missing_comma(self, is_item: fn(Str) -> Bool) -> (Str, Str)? {
   // Most lines have no comma at all, which is quicker to see than where the list ends.
-  if not @words.any(word => word.follows_comma) { return none }
+  if not @words.any(word => word.gap == :comma) { return none }
 
   var has_comma = false, without_comma: (Str, Str)? = none
   for index in @position..@words.size {
     word = @words[index]
     if not is_item(word.text) { break }
     if index == @position { continue }
-    if word.follows_comma {
+    if word.gap == :comma {
       has_comma = true
     } else if without_comma is none {
       without_comma = (@words[index - 1].text, word.text)

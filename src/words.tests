@@ -7,7 +7,9 @@ test "a line is split at spaces and commas, up to its comment" {
 
 test "a name in quotes is one word" {
   expect split(`a "joker, #2" b`) == ["a", `"joker, #2"`, "b"]
-  expect Words.new(`a "joker`) fails Mistake { message: "a quote isn't closed" }
+  expect Words.new(each(`a "joker`, `a "`, `a "joker # b`)) fails Mistake {
+    message: "a quote isn't closed",
+  }
 }
 
 test "a name in quotes can't touch a word on either side" {
@@ -19,6 +21,13 @@ test "a name in quotes can't touch a word on either side" {
 
 test "a lost quote is refused as that, though it also makes words touch" {
   expect split(`"red joker "black joker"`) fails Mistake { message: "a quote isn't closed" }
+}
+
+test "of a line's slips, a line break comes first, and words that touch come last" {
+  expect split("a\"b\" \r {each("\"c", "c#1")}") fails Mistake { message }
+    and message.starts_with("there's an unusual line break")
+  expect split(`a"b" c#1`) fails Mistake { message } and message.starts_with("the `#` after `c`")
+  expect split(`a"b" c"d"`) fails Mistake { message } and message.starts_with("`a` touches")
 }
 
 test "keywords may be in either case" {
