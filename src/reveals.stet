@@ -5,8 +5,8 @@
 // its own line.
 import ./cards { identity, name_one_card }
 import ./hands { Card }
-import ./moves { Facing, Placement }
-import ./packets { Packet }
+import ./moves { Facing, Placement, flipped }
+import ./packets { Packet, deck }
 import ./positions { Positions }
 import ./routine { Routine, Step, performed }
 import ./stacking { Clash, Demand, Stack, has_twice, lies_within, meets, satisfies }
@@ -322,10 +322,25 @@ fn Reveals.merge(edit self, routine: Routine, take demand: Demand, known_as: Tex
   placement = demand.placement
   origin = routine.trace_back(placement)
   @stack.add(Demand { card: demand.card, placement: origin }, known_as, line, @moment) catch clash {
-    fail Refusal.clash(clash, routine.follow(clash.origin))
+    fail Refusal.clash(clash, where_now(routine, clash.origin, origin, placement))
   }
 
   if not @rests.has(placement.packet) { @positions.add(placement.packet, placement.depth) }
   @sights = proof_only(@sights + [sight])
   @count += 1
+}
+
+// Returns how the card that starts as `start` lies now, given that `placement` was traced back to
+// `origin`. If that's the same card, it needn't be followed through all the moves again.
+fn where_now(
+  routine: Routine,
+  start: Placement,
+  origin: Placement,
+  placement: Placement,
+) -> Placement {
+  proved require start.packet == deck and start.depth < routine.deck_size
+
+  if start.depth != origin.depth { return routine.follow(start) }
+  if start.facing == origin.facing { return placement }
+  Placement { ..placement, facing: flipped(placement.facing) }
 }
