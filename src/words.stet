@@ -15,8 +15,9 @@ type Comment { gap: Gap, starts_with_digit: Bool }
 
 pub type Words { words: List<Word>, position: Size = 0 }
 
-// Splits a line into words, unless its punctuation looks like a slip.
-pub fn Words.new(line: Str) -> Words {
+// Splits a line into words, unless its punctuation looks like a slip. It's inline because a call
+// for each line makes a long trick about 4% more work to read.
+pub inline fn Words.new(line: Str) -> Words {
   (words, comment) = split_line(line)
 
   // The first of these to fail gives the reason. A lost quote also makes words touch, so quotes
@@ -52,7 +53,13 @@ fn split_line(line: Str) -> (List<Word>, Comment?) {
 }
 
 fn gap_of(between: Str) -> Gap {
-  if between.is_empty() { :missing } else if between.has(',') { :comma } else { :blank }
+  if between.is_empty() {
+    :missing
+  } else if between.bytes.any(byte => byte == ',') {
+    :comma
+  } else {
+    :blank
+  }
 }
 
 fn check_line_breaks(line: Str) {
