@@ -1,10 +1,77 @@
 # cardstack
 
-Works backward from a card trick's reveals, through its cuts, deals and perfect shuffles, and
-prints the order to stack the deck in.
+cardstack tells a magician how to stack a deck for a card trick. You write down your moves, such as
+cuts, deals and perfect shuffles, and the cards that you want to reveal. It works backward from the
+reveals, and prints where each of those cards has to start, and which way it has to face.
 
-Build it with `stet release -o out/cardstack`, and give it a file, or `-` for standard input. This
-one is examples/four-aces.trick:
+## Your first trick
+A trick is a text file. It gives the size of the deck, and then has a line for each move and each
+reveal. This one is examples/one-ace.trick, where `AS` is the ace of spades:
+
+    # I cut the deck and deal four cards. The last one dealt is the ace of spades.
+    deck 52
+    cut 10
+    deal 4 into spectator
+    reveal AS face down of spectator
+
+From the top of this project, build the program and give it the file:
+
+    stet release -o out/cardstack
+    out/cardstack examples/one-ace.trick
+
+It prints the order to stack the deck in:
+
+    Starting order, from the top of the deck:
+       1-13  free (13 cards)
+         14  AS face down
+      15-52  free (38 cards)
+
+So put the ace face down, 14th from the top. A free position can hold any other card, either way up.
+
+Give `-` in place of the file to read the trick from standard input. If a line can't be done, the
+program says which and why, and prints no deck:
+
+    $ printf 'deck 51\nshuffle top larger, bottom leads\n' | out/cardstack -
+    cardstack: line 2, `shuffle top larger, bottom leads`: the deck has 51 cards, so the larger half has to lead, or two of its cards would end up together
+
+It exits with 0 once it has printed the order, 1 if the trick is refused, 2 if the command line is
+wrong or the file can't be read, and 3 if output was lost. A closed pipe, as with `| head`, ends it
+quietly with 141.
+
+## Writing a trick
+A trick is `deck N`, then a list of its piles if you like, and then its moves and reveals. Capitals
+don't matter outside quotes, commas count as spaces, and `#` starts a comment.
+
+A packet is the deck or a pile. Picture each one lying on the table. Its top card is the uppermost,
+whichever way it faces, and is at position 1. A line works on the deck unless it names a pile, and
+you make a pile by putting cards on a new name.
+
+### Moves
+| Move | What it does |
+|-|-|
+| `cut 5`, `cut 5 of A` | Moves five cards from the top to the bottom. |
+| `deal 12 into A B C`, `deal all from A into B C` | Deals one card at a time onto each pile in rotation, on top of any cards that it has. End with `turning each` to turn each card over as it's dealt. |
+| `lift 5 onto A`, `lift all from A onto B` | Moves the top cards as a block, which keeps their order. |
+| `gather B A C`, `gather B A onto C` | Stacks the piles with the first on top, and puts them on top of the deck, or of the pile after `onto`. To put A under the deck, write `gather deck A`. |
+| `turn over`, `turn over A` | Reverses the packet and flips every face. |
+| `turn over top 3`, `turn over bottom 3`, `turn over 7`, `turn over 4 to 9 of A` | Does the same to just those cards, where they lie. `7` is the seventh card alone. |
+| `shuffle top leads`, `shuffle A bottom leads` | Splits an even packet in half and interleaves the halves. The leading half's top card ends up on top. `out` is short for `top leads`, and `in` for `bottom leads`. |
+| `shuffle top larger, top leads` | The same for an odd packet, which has to say which half is larger. Only the larger half can lead. |
+
+### Reveals
+| Reveal | What it asks for |
+|-|-|
+| `reveal AS face up` | The ace of spades is face up on top of the deck. |
+| `reveal KH QH JH face down at 4 of A` | Those cards are at positions 4, 5 and 6 of pile A. |
+| `reveal 2C 3C face up at bottom` | Those are the deck's last two cards. There's also `at top`. |
+| `reveal the rest face down`, `reveal the rest of A face up` | Each card of the packet that no earlier line of this phase reveals faces that way. A packet can have only one such line in a phase. |
+
+No card or position can be revealed twice in one phase, which is a group of reveals with no move
+between them. A trick can reveal at most 5,000,000 cards, and a card counts each time that it's
+revealed.
+
+### A longer trick
+This one is examples/four-aces.trick:
 
     # Four hands are dealt, and the dealer's has the aces, with the spade face up.
     deck 52
@@ -34,60 +101,10 @@ one is examples/four-aces.trick:
          44  AS face down
       45-52  free (8 cards)
 
-A free position can hold any other card, either way up. A move that can't be done is refused:
-
-    $ printf 'deck 51\nshuffle top larger, bottom leads\n' | out/cardstack -
-    cardstack: line 2, `shuffle top larger, bottom leads`: the deck has 51 cards, so the larger half has to lead, or two of its cards would end up together
-
-It exits with 1 if the trick is refused, 2 if the command line is wrong or the file can't be read,
-and 3 if output was lost. A closed pipe, as with `| head`, ends it quietly with 141.
-
-## Listing by card
-To look up where each card goes, add `--by-card`, before or after the file or `-`.
-`out/cardstack --by-card examples/four-aces.trick` prints:
-
-    Starting order, by card:
-      AC at 42, face down
-      AD at 14, face down
-      AH at 16, face down
-      AS at 44, face down
-    The other 48 positions are free.
-
-Each card that you name has one line, with its starting position and facing. Playing cards come
-first: clubs, diamonds, hearts and then spades, each from ace to king. Cards with other names follow,
-from the top of the deck. The last line counts the free positions, and is left out if there are none.
-
-A position that's revealed only by `any` or `the rest` isn't free, since its card has to face the
-right way. These come after the named cards, from the top, and neighbors that face the same way
-share a line:
-
-    Starting order, by card:
-      AS at 3, face up
-      "red joker" at 1, face up
-      any card at 2, face up
-      any card at 4-5, face down
-    The other 3 positions are free.
-
-Refusals and exit codes are the same as without the option.
-
-## The notation
-A trick is `deck N`, then a list of its piles if you like, then a line for each move and each
-reveal. Capitals don't matter outside quotes, commas count as spaces, and `#` starts a comment. But
-a line is refused if its punctuation looks like a slip:
-- **A list of piles has commas between all of its names, or between none.** So `spectator, my hand`
-  is refused in `piles`, `deal` and `gather`. A comma before the first name or after the last
-  doesn't count, so `deal 4 into A B, turning each` is fine.
-- **A comment's `#` can't touch the word before it, or have a digit straight after it.** So `hand#1`,
-  `hand #1` and `cut 5# note` are refused: write `hand1` or `cut 5 # note`. A line that's only a
-  comment, such as `#1 opener`, is fine, and so is any `#` in quotes or later in a comment.
-- **A name in quotes can't touch another word or name.** A space, a tab or a comma has to come
-  between them. So `"signed "AS" card"` is refused: write `"signed AS card"`.
-
-Picture each packet lying on the table. Its top card is the uppermost, whichever way it faces, and
-is at position 1. A line works on the deck unless it names a pile. A pile is made by putting cards
-on a new name, which is a letter followed by any letters, digits, `-` or `_`. Small words such as
-`top`, `and` or `pile` can't be names, and nor can `face-up`, `face-down`, `faceup` or `facedown`.
-`deck` can stand wherever a pile can.
+### Naming piles
+A pile's name is a letter followed by any letters, digits, `-` or `_`. Small words such as `top`,
+`and` or `pile` can't be names, and nor can `face-up`, `face-down`, `faceup` or `facedown`. `deck`
+can stand wherever a pile can.
 
 List your piles, as in `piles A B packet`, and a line that names any other is refused. **Without
 that line, a misspelled name makes a new pile,** so `gather A B onto dekc` prints a deck for a trick
@@ -95,28 +112,9 @@ that you didn't mean. The list comes once, straight after `deck N`, and has one 
 names, without `deck`. It only limits the names: a listed pile needn't be used, and doesn't exist
 until a move makes it.
 
-| Move | What it does |
-|-|-|
-| `cut 5`, `cut 5 of A` | Moves five cards from the top to the bottom. |
-| `deal 12 into A B C`, `deal all from A into B C` | Deals one card at a time onto each pile in rotation, on top of any cards that it has. End with `turning each` to turn each card over as it's dealt. |
-| `lift 5 onto A`, `lift all from A onto B` | Moves the top cards as a block, which keeps their order. |
-| `gather B A C`, `gather B A onto C` | Stacks the piles with the first on top, and puts them on top of the deck, or of the pile after `onto`. To put A under the deck, write `gather deck A`. |
-| `turn over`, `turn over A` | Reverses the packet and flips every face. |
-| `turn over top 3`, `turn over bottom 3`, `turn over 7`, `turn over 4 to 9 of A` | Does the same to just those cards, where they lie. `7` is the seventh card alone. |
-| `shuffle top leads`, `shuffle A bottom leads` | Splits an even packet in half and interleaves the halves. The leading half's top card ends up on top. `out` is short for `top leads`, and `in` for `bottom leads`. |
-| `shuffle top larger, top leads` | The same for an odd packet, which has to say which half is larger. Only the larger half can lead. |
-
-| Reveal | What it asks for |
-|-|-|
-| `reveal AS face up` | The ace of spades is face up on top of the deck. |
-| `reveal KH QH JH face down at 4 of A` | Those cards are at positions 4, 5 and 6 of pile A. |
-| `reveal 2C 3C face up at bottom` | Those are the deck's last two cards. There's also `at top`. |
-| `reveal the rest face down`, `reveal the rest of A face up` | Each card of the packet that no earlier line of this phase reveals faces that way. A packet can have only one such line in a phase. |
-
+### Naming cards
 A card is a rank (`A`, `2` to `10` or `T`, `J`, `Q`, `K`) and a suit (`C`, `D`, `H`, `S`). Name any
 other in quotes, such as `"red joker"` or `"second AS"`, and write `any` if only its facing matters.
-No card or position can be revealed twice in one phase. A trick can reveal at most 5,000,000 cards,
-and a card counts each time that it's revealed.
 
 Two names in quotes are the same card if they differ only in the capitals A to Z, in spaces at
 either end, or in how many spaces stand between two words. One that spells a playing card in that
@@ -125,11 +123,6 @@ as it's first written. **Nothing else is guessed:** `"ace of spades"`, `"second 
 cards of their own, so a trick that reveals both `AS` and `"ace of spades"` asks for two cards.
 **Only the ordinary space counts as a space,** so `"red joker"` with a no-break space, as pasted
 from a web page, looks the same and is another card.
-
-**Some slips can't be told from a sound line,** so they get a stack for the trick as it's written:
-- A pile's name is one word, so `spectator my hand` is three piles. Write `my-hand`.
-- A reveal that names no pile is about the deck, even while piles are on the table.
-- `as` among a reveal's cards is the ace of spades, so `reveal KH as face up` shows two cards.
 
 ## Routines with several reveals
 Moves may follow a reveal, and you get one stack for the whole routine. This one has two phases, and
@@ -186,16 +179,57 @@ applies. Its position and facing are the card's real ones at the refused line.
 | `position 1 of the deck holds KS, from line 4` | You name a card where another named card lies. | named the other card |
 | `position 3 of pile left is face down, from line 4` | The card faces the other way. | revealed it, by name or not |
 
-## What's proved and what's tested
-The proofs hold for every deck and every list of moves, done to real cards as src/hands.stet
-describes. They start from the trick as it was read, and end at the text that's printed. Two things
-that they all rely on are **only tested:**
-- that your file is read as you wrote it: no line is skipped, and its words are taken as the right
-  move, list, packet, cards and positions
-- that two names count as one card in just the spellings given above
+## Listing by card
+To look up where each card goes, add `--by-card`, before or after the file or `-`.
+`out/cardstack --by-card examples/four-aces.trick` prints:
+
+    Starting order, by card:
+      AC at 42, face down
+      AD at 14, face down
+      AH at 16, face down
+      AS at 44, face down
+    The other 48 positions are free.
+
+Each card that you name has one line, with its starting position and facing. Playing cards come
+first: clubs, diamonds, hearts and then spades, each from ace to king. Cards with other names follow,
+from the top of the deck. The last line counts the free positions, and is left out if there are none.
+
+A position that's revealed only by `any` or `the rest` isn't free, since its card has to face the
+right way. These come after the named cards, from the top, and neighbors that face the same way
+share a line:
+
+    Starting order, by card:
+      AS at 3, face up
+      "red joker" at 1, face up
+      any card at 2, face up
+      any card at 4-5, face down
+    The other 3 positions are free.
+
+Refusals and exit codes are the same as without the option.
+
+## Slips of punctuation
+A line is refused if its punctuation looks like one of these three slips:
+- **A list of piles has commas between all of its names, or between none.** So `spectator, my hand`
+  is refused in `piles`, `deal` and `gather`. A comma before the first name or after the last
+  doesn't count, so `deal 4 into A B, turning each` is fine.
+- **A comment's `#` can't touch the word before it, or have a digit straight after it.** So `hand#1`,
+  `hand #1` and `cut 5# note` are refused: write `hand1` or `cut 5 # note`. A line that's only a
+  comment, such as `#1 opener`, is fine, and so is any `#` in quotes or later in a comment.
+- **A name in quotes can't touch another word or name.** A space, a tab or a comma has to come
+  between them. So `"signed "AS" card"` is refused: write `"signed AS card"`.
+
+**Some slips can't be told from a sound line,** so they get a stack for the trick as it's written:
+- A pile's name is one word, so `spectator my hand` is three piles. Write `my-hand`.
+- A reveal that names no pile is about the deck, even while piles are on the table.
+- `as` among a reveal's cards is the ace of spades, so `reveal KH as face up` shows two cards.
+
+## What's proved
+The compiler proves what follows for every deck and every list of moves, done to real cards as
+src/hands.stet describes. The proofs start from the trick as it was read, and end at the text that's
+printed. So they all rely on the first two points under "What's only tested".
 
 **Proved of the printed listing,** by position or by card (src/main.stet, src/starting_order.stet,
-src/listing.stet, src/by_card.stet):
+src/runs.stet, src/by_position.stet, src/by_card.stet):
 - A deck gives every reveal at its moment, with every card facing the right way, if and only if it's
   stacked as the listing says. So a free position matters to no phase, and every other position
   matters to at least one.
@@ -208,7 +242,7 @@ src/listing.stet, src/by_card.stet):
 - Your trick is always looked at, unless the command line is wrong, or the input can't be read or
   isn't UTF-8.
 
-**Proved of the moves** (src/routine.stet, src/gathering.stet, src/notation.stet):
+**Proved of the moves** (src/routine.stet, src/gathering.stet, src/packets.stet, src/notation.stet):
 - Once its line has been read, a move is refused exactly when it can't be done to the cards that are
   there. The whole trick is then refused.
 - No move loses a card or makes one.
@@ -227,36 +261,39 @@ src/listing.stet, src/by_card.stet):
 - A reveal is refused as a clash only if no deck, with at most one of each named card, could give it
   together with those before it.
 - The phases together never reveal more cards than the limit, and are refused as too large only if
-  they have more. That the limit is 5,000,000 is only tested.
+  they have more.
 - Each of these refusals refuses the whole trick.
 
-**Also only tested:**
-- That a well-written trick is accepted. A line can be refused as it's read, as for an empty packet,
-  a reveal that runs past the end of its packet or `face-up` as a name, and it isn't proved that
-  only bad lines are.
-- That the three slips of punctuation are refused.
-- That a reveal moves no card, and only a move ends a phase.
-- That listing the piles never changes the printed deck.
-- What a refusal says: the line that it names, its wording, and a clash's reason, card and place.
-- Which spelling of a card is printed, the order of the lines by card, and that the columns line up.
+**Proved about crashes:** Reading a trick and working out its order always come to an end, and the
+program's own indexes and arithmetic don't fail. Three things are checked at run time instead: that
+a count of a line's words doesn't overflow, that a deal is read with a pile, and that the card and
+the pile that a clash names are on record. The libraries' own checks aren't covered.
 
-src/rehearsal.tests checks the reading and the refusals against a separate pair of hands that move
-one card at a time. It tries each form of move and reveal in several spellings, each form of move
-between two phases, and generated tricks on decks of up to 120 cards, with and without a list of
-piles. It also checks the listing by card against a search of the listing by position.
-src/cards.tests draws spellings of cards and rows with stray quotes, and src/commas.tests draws the
-separators of each kind of line. src/comments.tests tries every character in a comment, and ways of
-starting one, and src/pile_names.tests tries a numbered pile in each place.
+## What's only tested
+The tests compare the program with a separate model that moves one card at a time. They try each
+form of move and reveal in several spellings, and generated tricks on decks of up to 120 cards.
+These things are tested, and aren't proved:
+- Your file is read as you wrote it. No line is skipped, and its words are taken as the right move,
+  list, packet, cards and positions.
+- Two names count as one card in just the spellings given above.
+- A well-written trick is accepted. A line can be refused as it's read, as for an empty packet, a
+  reveal that runs past the end of its packet or `face-up` as a name, and it isn't proved that only
+  bad lines are.
+- The three slips of punctuation are refused.
+- A reveal moves no card, and only a move ends a phase.
+- Listing the piles never changes the printed deck.
+- The limit on revealed cards is 5,000,000.
+- A refusal names the right line and has the right wording, and a clash has the right reason, card
+  and place.
+- The right spelling of a card is printed, the lines by card are in order, and the columns line up.
+- The program copes with a million moves, a million piles, ten thousand phases, a deck of 2^56 cards
+  and the largest reveal, each by itself.
 
-**Crashes.** Reading and planning are proved to end, and the program's own indexes and arithmetic
-are proved not to fail. Three things are checked at run time instead: that a count of a line's words
-doesn't overflow, that a deal is read with a pile, and that the card and the pile that a clash names
-are on record. The libraries' own checks aren't covered.
+To check all of this yourself, run `stet prove --thorough` and `stet test --thorough --scripts`.
 
-**Time and memory** aren't proved. The program is tested on a million moves, on a million piles, on
-ten thousand phases, on a deck of 2^56 cards and on the largest reveal, each by itself. That reveal
-can take 1.7 GB, or more if its cards have names. Each revealed card is traced back through all the
-moves before it, so the time grows with the number of moves times the number of revealed cards, and
-a deal or a gather counts once for each of its piles. 100,000 phases, each of one shuffle and one
-card, take about half a minute. So does revealing 100,000 cards that were gathered from as many
-piles.
+## Time and memory
+Neither is proved. The largest reveal can take 1.7 GB, or more if its cards have names. Each
+revealed card is traced back through all the moves before it, so the time grows with the number of
+moves times the number of revealed cards, and a deal or a gather counts once for each of its piles.
+A trick of 100,000 phases, each of one shuffle and one card, takes about half a minute. So does
+revealing 100,000 cards that were gathered from as many piles.

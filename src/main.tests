@@ -10,6 +10,7 @@ const stack = """
 
   """
 
+const one_ace: [u8] = embed "../examples/one-ace.trick"
 const four_aces: [u8] = embed "../examples/four-aces.trick"
 const aces_then_flush: [u8] = embed "../examples/aces-then-flush.trick"
 
@@ -91,7 +92,22 @@ test "a reader that goes away ends the tool with 141" with scenarios {
 
 // The examples in README.md
 
-test "the examples in README.md" with scenarios {
+test "the first example in README.md" with scenarios {
+  with_tool(() => {
+    write_file("one-ace.trick", one_ace)
+    expect run_command("one-ace.trick") == CommandResult {
+      stdout: """
+        Starting order, from the top of the deck:
+           1-13  free (13 cards)
+             14  AS face down
+          15-52  free (38 cards)
+
+        """,
+    }
+  })
+}
+
+test "the four aces and the refused shuffle in README.md" with scenarios {
   with_tool(() => {
     write_file("four-aces.trick", four_aces)
     expect run_command("four-aces.trick").stdout == """
